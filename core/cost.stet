@@ -1,0 +1,25 @@
+// What it costs to record the edges between two groups, or inside one.
+
+// A pair of groups has `edges` of the `possible` edges between its members.
+pub data Block { edges: Int, possible: Int }
+
+// Whether a link and the missing edges take fewer entries than a list of the edges. A tie goes to
+// the list, so that an edge between two lone nodes stays a plain edge.
+pub fn Block.prefers_link(self) -> Bool {
+  claim result == (1 + (@possible - @edges) < @edges)
+
+  @linked_entries() < @edges
+}
+
+// The number of entries in the form that `prefers_link` chooses.
+pub fn Block.entries(self) -> Int {
+  claim result == min(@edges, 1 + @possible - @edges)
+
+  // A summary is never longer than its edges, and no edge is recorded for free.
+  claim result <= @edges
+  claim if 0 < @edges <= @possible { result > 0 }
+
+  if @prefers_link() { @linked_entries() } else { @edges }
+}
+
+fn Block.linked_entries(self) -> Int { 1 + @possible - @edges }

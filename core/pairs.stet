@@ -1,0 +1,55 @@
+// A set of unordered pairs of ids, which can list the partners of any id.
+
+// Nodes and groups are numbered from 0. A Map holds fewer than 2^32 keys, so every node fits.
+pub type Id = u32
+
+// A pair is kept in the rows of both its ids, and counts once in `size`.
+pub type Pairs { pub readonly rows: List<Set<Id>>, pub readonly size: Int }
+  claim every a: Id {
+    every b: Id { is_in_row(@rows, a, b) == is_in_row(@rows, b, a) }
+  }
+
+spec fn is_in_row(rows: [Set<Id>], a: Id, b: Id) -> Bool { a < rows.size and rows[a].has(b) }
+
+pub spec fn is_same_pair(x: Id, y: Id, a: Id, b: Id) -> Bool {
+  (x == a and y == b) or (x == b and y == a)
+}
+
+pub fn Pairs.new() -> Pairs { Pairs { rows: [], size: 0 } }
+
+pub fn Pairs.has(self, a: Id, b: Id) -> Bool {
+  claim result == is_in_row(@rows, a, b)
+
+  a < @rows.size and @rows[a].has(b)
+}
+
+// Makes room for the next id, which has no partners yet.
+pub fn Pairs.add_id(edit self) {
+  claim @rows.size == old @rows.size + 1 and @size == old @size
+  claim every x: Id {
+    every y: Id { @has(x, y) == (old self).has(x, y) }
+  }
+
+  @rows.push(Set())
+}
+
+// Adds the pair if it's absent, and removes it if it's present.
+pub fn Pairs.toggle(edit self, a: Id, b: Id) {
+  require a < @rows.size, b < @rows.size
+  claim @rows.size == old @rows.size
+  claim @size == old @size + if @has(a, b) { 1 } else { -1 }
+  claim every x: Id {
+    every y: Id {
+      @has(x, y) == ((old self).has(x, y) != is_same_pair(x, y, a, b))
+    }
+  }
+
+  if @rows[a].swap_remove(b) {
+    @rows[b].swap_remove(a)
+    @size -= 1
+  } else {
+    @rows[a].add(b)
+    @rows[b].add(a)
+    @size += 1
+  }
+}

@@ -1,0 +1,49 @@
+// Which nodes are in which group.
+
+import ./pairs { Id }
+
+// Each node starts alone, in a group with the node's own id. A group that's merged into another is
+// left empty, so ids never shift.
+pub type Partition { pub readonly group_of: List<Id>, pub readonly members: List<List<Id>> }
+  claim @members.size == @group_of.size and @group_of.size <= 1 << 32
+
+  // Each node is listed in its own group, in no other, and only once.
+  claim every node: Id {
+    if node < @group_of.size {
+      @group_of[node] < @members.size and @members[@group_of[node]].has(node)
+    }
+  }
+  claim every group, nodes in @members {
+    every node in nodes { node < @group_of.size and @group_of[node] == group }
+  }
+  claim every nodes in @members { nodes.all_distinct(node => node) }
+
+pub fn Partition.new() -> Partition { Partition { group_of: [], members: [] } }
+
+pub fn Partition.add_node(edit self) -> Id {
+  claim result == old @group_of.size and @group_of == old @group_of + [result]
+
+  node = Id(@group_of.size)
+  @group_of.push(node)
+  @members.push([node])
+  node
+}
+
+// Moves all the members of `gone` into `kept`.
+pub fn Partition.merge(edit self, kept: Id, gone: Id) {
+  require kept != gone, kept < @members.size, gone < @members.size
+  claim @group_of.size == old @group_of.size
+  claim every node, group in old @group_of {
+    @group_of[node] == if group == gone { kept } else { group }
+  }
+
+  moved = replace(edit @members[gone], [])
+  for node in moved { @group_of[node] = kept }
+  @members[kept].extend(moved)
+}
+
+// The number of edges that there's room for between two groups, or inside one.
+pub fn Partition.possible_edges(self, g: Id, h: Id) -> Int {
+  size = @members[g].size
+  if g == h { size * (size - 1) / 2 } else { size * @members[h].size }
+}
