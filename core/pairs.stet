@@ -53,3 +53,64 @@ pub fn Pairs.toggle(edit self, a: Id, b: Id) {
     @size += 1
   }
 }
+
+// Toggles every pair that has one id from each list.
+pub fn Pairs.toggle_between(edit self, left: [Id], right: [Id]) {
+  proved require left.all_distinct(id => id) and right.all_distinct(id => id)
+  proved require every id in left { not right.has(id) }
+  claim @rows.size == old @rows.size
+  claim every x: Id {
+    every y: Id {
+      @has(x, y) == ((old self).has(x, y) != is_between(x, y, left, right))
+    }
+  }
+
+  for a in left { @toggle_each(a, right) }
+}
+
+// Toggles every pair of two different ids from the list.
+pub fn Pairs.toggle_within(edit self, ids: [Id]) {
+  proved require ids.all_distinct(id => id)
+  claim @rows.size == old @rows.size
+  claim every x: Id {
+    every y: Id {
+      @has(x, y) == ((old self).has(x, y) != is_between(x, y, ids, ids))
+    }
+  }
+
+  for at, a in ids { @toggle_each(a, ids[..at]) }
+}
+
+fn Pairs.toggle_each(edit self, a: Id, partners: [Id]) {
+  proved require partners.all_distinct(id => id) and not partners.has(a)
+  claim @rows.size == old @rows.size
+  claim every x: Id {
+    every y: Id {
+      @has(x, y) == ((old self).has(x, y) != is_between(x, y, [a], partners))
+    }
+  }
+
+  for b in partners { @toggle(a, b) }
+}
+
+spec fn is_between(x: Id, y: Id, left: [Id], right: [Id]) -> Bool {
+  x != y and ((left.has(x) and right.has(y)) or (left.has(y) and right.has(x)))
+}
+
+// Removes every pair that has this id.
+pub fn Pairs.remove_all(edit self, id: Id) {
+  require id < @rows.size
+  claim @rows.size == old @rows.size
+  claim every x: Id {
+    every y: Id { @has(x, y) == ((old self).has(x, y) and x != id and y != id) }
+  }
+
+  while not @rows[id].is_empty() {
+    decreases @rows[id].size
+    invariant every x: Id {
+      every y: Id { x == id or y == id or @has(x, y) == (old self).has(x, y) }
+    }
+
+    @toggle(id, @rows[id].key_at(0))
+  }
+}

@@ -42,6 +42,28 @@ pub fn Partition.merge(edit self, kept: Id, gone: Id) {
   @members[kept].extend(moved)
 }
 
+pub fn Partition.members_of_all(self, groups: Set<Id>) -> List<Id> {
+  claim every node: Id {
+    result.has(node) == (node < @group_of.size and groups.has(@group_of[node]))
+  }
+
+  claim result.all_distinct(node => node)
+
+  var nodes = List<Id>()
+  for group in groups {
+    invariant every node: Id {
+      nodes.has(node)
+        == (node < @group_of.size
+          and groups.has(@group_of[node])
+          and not _rest.has(@group_of[node]))
+    }
+
+    nodes.extend(@members[group])
+  }
+
+  nodes
+}
+
 // The number of edges that there's room for between two groups, or inside one.
 pub fn Partition.possible_edges(self, g: Id, h: Id) -> Int {
   size = @members[g].size

@@ -1,0 +1,128 @@
+// A graph, stored as groups, links between groups and exceptions.
+//
+// Only `toggle_edge` changes which edges there are. The other methods change how the same edges are
+// written down, so no choice of groups or links can lose one.
+
+import ./pairs { Id, Pairs, is_same_pair }
+import ./partition { Partition }
+
+// An exception is a missing edge if its nodes' groups are linked, and otherwise a listed edge.
+pub type Encoding {
+  pub readonly groups: Partition,
+  pub readonly links: Pairs,
+  pub readonly exceptions: Pairs,
+}
+  claim @links.rows.size == @groups.group_of.size
+  claim @exceptions.rows.size == @groups.group_of.size
+  claim every node: Id { not @exceptions.has(node, node) }
+
+pub fn Encoding.new() -> Encoding {
+  Encoding { groups: Partition(), links: Pairs(), exceptions: Pairs() }
+}
+
+pub fn Encoding.node_count(self) -> Int { @groups.group_of.size }
+
+pub fn Encoding.entry_count(self) -> Int { @links.size + @exceptions.size }
+
+pub fn Encoding.has_edge(self, a: Id, b: Id) -> Bool {
+  a != b and a < @node_count() and b < @node_count() and @is_covered(a, b) != @exceptions.has(a, b)
+}
+
+// Whether the groups of these two nodes are linked.
+pub fn Encoding.is_covered(self, a: Id, b: Id) -> Bool {
+  @links.has(@groups.group_of[a], @groups.group_of[b])
+}
+
+pub spec fn Encoding.has_same_edges(self, other: Encoding) -> Bool {
+  every x: Id {
+    every y: Id { @has_edge(x, y) == other.has_edge(x, y) }
+  }
+}
+
+pub fn Encoding.neighbors(self, node: Id) -> List<Id> {
+  require node < @node_count()
+  claim every other: Id { result.has(other) == @has_edge(node, other) }
+  claim result.all_distinct(other => other)
+
+  exceptions = @exceptions.rows[node]
+  covered = @groups.members_of_all(@links.rows[@groups.group_of[node]])
+  implied = covered.filter(other => other != node and not exceptions.has(other))
+  listed = exceptions.keys().filter(other => not @is_covered(node, other))
+  implied + listed
+}
+
+// Adds a node with no edges, in a group of its own.
+pub fn Encoding.add_node(edit self) -> Id {
+  claim result == (old self).node_count() and @node_count() == result + 1
+  claim @has_same_edges(old self)
+
+  @links.add_id()
+  @exceptions.add_id()
+  @groups.add_node()
+}
+
+// Adds the edge if it's absent, and removes it if it's present.
+pub fn Encoding.toggle_edge(edit self, a: Id, b: Id) {
+  require a != b
+  claim identical(@groups, old @groups)
+  claim every x: Id {
+    every y: Id {
+      @has_edge(x, y) == ((old self).has_edge(x, y) != is_same_pair(x, y, a, b))
+    }
+  }
+
+  @exceptions.toggle(a, b)
+}
+
+// Writes the edges between two groups as a link and what's missing, or else as a list. Each form's
+// exceptions are exactly the pairs of nodes that the other form leaves out.
+pub fn Encoding.set_link(edit self, g: Id, h: Id, is_linked: Bool) {
+  require g < @node_count(), h < @node_count()
+  claim identical(@groups, old @groups)
+  claim @has_same_edges(old self)
+  claim every x: Id {
+    every y: Id {
+      @links.has(x, y) == if is_same_pair(x, y, g, h) { is_linked } else { (old @links).has(x, y) }
+    }
+  }
+
+  if @links.has(g, h) == is_linked { return }
+  @links.toggle(g, h)
+  if g == h {
+    @exceptions.toggle_within(@groups.members[g])
+  } else {
+    @exceptions.toggle_between(@groups.members[g], @groups.members[h])
+  }
+}
+
+// Moves the members of `gone` into `kept`, whose links then cover them too.
+pub fn Encoding.merge(edit self, kept: Id, gone: Id) {
+  require kept != gone, kept < @node_count(), gone < @node_count()
+  claim @node_count() == (old self).node_count()
+  claim @has_same_edges(old self)
+
+  // Once the two groups have the same links, it makes no difference which of them a node is in.
+  @set_link(kept, gone, @links.has(kept, kept))
+  @copy_links(kept, gone)
+  @links.remove_all(gone)
+  @groups.merge(kept, gone)
+}
+
+// Links `target` to just the groups that `source` is linked to.
+fn Encoding.copy_links(edit self, source: Id, target: Id) {
+  require source != target, source < @node_count(), target < @node_count()
+  require @links.has(source, target) == @links.has(source, source)
+  claim identical(@groups, old @groups)
+  claim @has_same_edges(old self)
+  claim every group: Id { @links.has(target, group) == @links.has(source, group) }
+
+  linked = @links.rows[source].keys() + @links.rows[target].keys()
+  for at, group in linked {
+    invariant every g: Id { @links.has(source, g) == (old @links).has(source, g) }
+    invariant every g: Id {
+      linked[at..].has(g) or @links.has(target, g) == @links.has(source, g)
+    }
+
+    @set_link(target, group, @links.has(source, group))
+  }
+}
