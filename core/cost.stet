@@ -22,4 +22,9 @@ pub fn Block.entries(self) -> Int {
   if @prefers_link() { @linked_entries() } else { @edges }
 }
 
+// The block that two blocks become when a merge puts them together.
+pub fn Block.joined(self, other: Block) -> Block {
+  Block { edges: @edges + other.edges, possible: @possible + other.possible }
+}
+
 fn Block.linked_entries(self) -> Int { 1 + @possible - @edges }

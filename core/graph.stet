@@ -1,0 +1,121 @@
+// A summarized graph of numbered nodes. It keeps each pair of groups in its shorter form, and
+// merges groups only if that saves entries.
+
+import ./cost { Block }
+import ./encoding { Encoding }
+import ./pairs { Id, is_same_pair }
+import ./tally { Tally }
+
+pub type Graph { pub readonly encoding: Encoding, tally: Tally, pub readonly edge_count: Int }
+
+pub fn Graph.new() -> Graph {
+  Graph { encoding: Encoding(), tally: Tally(), edge_count: 0 }
+}
+
+pub fn Graph.add_node(edit self) -> Id {
+  @tally.add_group()
+  @encoding.add_node()
+}
+
+pub fn Graph.group_of(self, node: Id) -> Id { @encoding.groups.group_of[node] }
+
+// Adds or removes an edge, and returns whether that changed the graph.
+pub fn Graph.set_edge(edit self, a: Id, b: Id, is_present: Bool) -> ignorable Bool {
+  require a != b
+  claim result == ((old @encoding).has_edge(a, b) != is_present)
+  claim identical(@encoding.groups, old @encoding.groups)
+  claim every x: Id {
+    every y: Id {
+      @encoding.has_edge(x, y)
+        == if is_same_pair(x, y, a, b) { is_present } else { (old @encoding).has_edge(x, y) }
+    }
+  }
+
+  if @encoding.has_edge(a, b) == is_present { return false }
+  (g, h) = (@group_of(a), @group_of(b))
+  change = if is_present { 1 } else { -1 }
+  @encoding.toggle_edge(a, b)
+  @tally.add(g, h, change)
+  @edge_count += change
+  @encoding.set_link(g, h, @block(g, h).prefers_link())
+  true
+}
+
+// Merges two groups if that lowers the number of entries, and returns whether it did.
+pub fn Graph.try_merge(edit self, g: Id, h: Id) -> ignorable Bool {
+  require g != h
+  claim @encoding.node_count() == (old @encoding).node_count()
+  claim @encoding.has_same_edges(old @encoding)
+  claim if result { @encoding.entry_count() < (old @encoding).entry_count() }
+  claim if not result { identical(self, old self) }
+
+  saving = @merge_saving(g, h) else return false
+  expected = @encoding.entry_count() - saving
+  (kept, gone) = @heavier_first(g, h)
+  @merge(kept, gone)
+  if @encoding.entry_count() != expected { panic("a merge saves what merge_saving said") }
+  true
+}
+
+// The number of entries that merging two groups would save, or none unless it would save some. It
+// takes time in proportion to the lighter group, so a hub is cheap to compare with.
+pub fn Graph.merge_saving(self, g: Id, h: Id) -> Int? {
+  require g != h
+  claim if result is some(saving) { saving > 0 }
+
+  (heavy, light) = @heavier_first(g, h)
+  var saving = @entries(g, g) + @entries(g, h) + @entries(h, h) - @merged_inside(g, h).entries()
+  for other, _ in @tally.rows[light] {
+    if other != g and other != h { saving += @saving_toward(g, h, other) }
+  }
+
+  // Where only the heavy group has edges, a list stays as it is and a link costs at least one more
+  // entry, so the saving can only fall from here.
+  for other in @encoding.links.rows[heavy] {
+    if saving <= 0 { break }
+    if other != g and other != h and not @tally.rows[light].has(other) {
+      saving += @saving_toward(g, h, other)
+    }
+  }
+
+  if saving > 0 { saving } else { none }
+}
+
+fn Graph.saving_toward(self, g: Id, h: Id, other: Id) -> Int {
+  (first, second) = (@block(g, other), @block(h, other))
+  first.entries() + second.entries() - first.joined(second).entries()
+}
+
+// Gives `kept` the links that the merged group will need, and then moves `gone` into it. A pair
+// that `kept` lists can only get sparser, so it stays a list unless `gone` brings edges to it.
+fn Graph.merge(edit self, kept: Id, gone: Id) {
+  for other in @tally.rows[gone].keys() + @encoding.links.rows[kept].keys() {
+    if other == kept or other == gone { continue }
+    merged = @block(kept, other).joined(@block(gone, other))
+    @encoding.set_link(kept, other, merged.prefers_link())
+  }
+
+  @encoding.set_link(kept, kept, @merged_inside(kept, gone).prefers_link())
+  @encoding.merge(kept, gone)
+  @tally.merge(kept, gone)
+}
+
+fn Graph.heavier_first(self, g: Id, h: Id) -> (Id, Id) {
+  if @weight(g) >= @weight(h) { (g, h) } else { (h, g) }
+}
+
+// About how much work it takes to move this group into another.
+fn Graph.weight(self, group: Id) -> Int {
+  @encoding.groups.members[group].size + @tally.rows[group].size
+}
+
+fn Graph.block(self, g: Id, h: Id) -> Block {
+  Block { edges: @tally.get(g, h), possible: @encoding.groups.possible_edges(g, h) }
+}
+
+fn Graph.entries(self, g: Id, h: Id) -> Int { @block(g, h).entries() }
+
+// The edges that would be inside the group, if these two were merged.
+fn Graph.merged_inside(self, g: Id, h: Id) -> Block {
+  @block(g, g).joined(@block(g, h)).joined(@block(h, h))
+}

@@ -1,0 +1,90 @@
+import ./model { Model }
+
+const node_count = 7
+
+type Small = Id where it < node_count
+type Step = set_edge(Small, Small, Bool) | merge(Small, Small)
+
+// A graph and its model, which take each step together.
+type Both { graph: Graph, model: Model }
+
+// Each bit says whether one pair of nodes has an edge.
+fn Both.new(size: Size, bits: u32) -> Both {
+  var both = Both { graph: Graph(), model: Model(size) }, rest = bits
+  for _ in 0..size {
+    a = both.graph.add_node()
+    for b in 0..a {
+      both.set_edge(a, Id(b), rest % 2 == 1)
+      rest /= 2
+    }
+  }
+
+  both
+}
+
+fn Both.set_edge(edit self, a: Id, b: Id, is_present: Bool) {
+  if a != b {
+    expect @graph.set_edge(a, b, is_present) == @model.set_edge(a, b, is_present)
+  }
+}
+
+fn Both.merge(edit self, a: Id, b: Id) {
+  (g, h) = (@graph.group_of(a), @graph.group_of(b))
+  if g == h { return }
+  merged = @model.merged(a, b)
+  saving = @model.entry_count() - merged.entry_count()
+  expect @graph.merge_saving(g, h) == if saving > 0 { some(saving) } else { none }
+  expect @graph.try_merge(g, h) == (saving > 0)
+  if saving > 0 { @model = merged }
+}
+
+fn Both.expect_agreement(self) {
+  encoding = @graph.encoding
+  expect @graph.edge_count == @model.edges.size / 2
+  expect encoding.entry_count() == @model.entry_count()
+  expect encoding.entry_count() <= @graph.edge_count
+  for a in @model.nodes() {
+    for b in @model.nodes() {
+      (as_link, as_list) = @model.forms(@model.labels[a], @model.labels[b])
+      expect encoding.is_covered(a, b) == (as_link < as_list)
+      expect encoding.has_edge(a, b) == @model.edges.has((a, b))
+      expect (@graph.group_of(a) == @graph.group_of(b)) == (@model.labels[a] == @model.labels[b])
+    }
+  }
+}
+
+test "edits and merges agree with the model" (bits: u32, is_dense: Bool, steps: List<Step>) {
+  var both = Both(node_count, if is_dense { ~bits } else { bits })
+  for step in steps {
+    match step {
+      :set_edge(a, b, is_present) => both.set_edge(a, b, is_present)
+      :merge(a, b) => both.merge(a, b)
+    }
+
+    both.expect_agreement()
+  }
+}
+
+test "every graph of five nodes merges as the model does" {
+  for bits in 0..1024 {
+    var both = Both(5, u32(bits))
+    for (a, b) in [(0, 1), (2, 3), (0, 2), (4, 0)] { both.merge(Id(a), Id(b)) }
+    both.expect_agreement()
+  }
+}
+
+test "a clique changes form as it's emptied and filled again" {
+  var both = Both(node_count, u32.max_value())
+  for node in 1..node_count { both.merge(0, Id(node)) }
+  expect both.graph.encoding.entry_count() == 1
+  for is_present in [false, true] {
+    for a in both.model.nodes() {
+      for b in 0..a {
+        both.set_edge(a, Id(b), is_present)
+        both.expect_agreement()
+      }
+    }
+  }
+
+  expect both.graph.encoding.entry_count() == 1
+}
