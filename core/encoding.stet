@@ -51,6 +51,25 @@ pub fn Encoding.neighbors(self, node: Id) -> List<Id> {
   implied + listed
 }
 
+// Returns each edge once, with its lower id first.
+pub fn Encoding.edges(self) -> List<(Id, Id)> {
+  claim every x: Id {
+    every y: Id { result.has((x, y)) == (x < y and @has_edge(x, y)) }
+  }
+
+  var edges = List<(Id, Id)>()
+  for at in 0..@node_count() {
+    invariant every x: Id {
+      every y: Id { edges.has((x, y)) == (x < at and x < y and @has_edge(x, y)) }
+    }
+
+    a = Id(at)
+    edges.append(@neighbors(a).filter(b => a < b).map(b => (a, b)))
+  }
+
+  edges
+}
+
 // Adds a node with no edges, in a group of its own.
 pub fn Encoding.add_node(edit self) -> Id {
   claim result == (old self).node_count() and @node_count() == result + 1

@@ -1,0 +1,72 @@
+// Ann and Bo both like tea, jam and pie.
+fn twins() -> Summary<Text> {
+  var summary = Summary<Text>.new()
+  for person in ["ann", "bo"] {
+    for food in ["tea", "jam", "pie"] { summary.add_edge(person, food) }
+  }
+
+  summary
+}
+
+test "an empty graph has nothing in it, and saves nothing" {
+  summary = Summary<Int>.new()
+  expect summary.expand().is_empty() and summary.nodes().is_empty()
+  expect "{summary.saving()}" == "0 edges as 0 links and 0 exceptions, saving 0.0%"
+}
+
+test "twins merge, and keep their neighbors" {
+  var summary = twins()
+  expect summary.try_merge("ann", "bo")
+  expect summary.saving() == Saving { edges: 6, links: 3, exceptions: 0 }
+  expect summary.saving().fraction() == 0.5
+  expect summary.group_of("bo") == ["ann", "bo"]
+  expect summary.neighbors("bo")?.sorted() == ["jam", "pie", "tea"]
+  expect summary.has_edge("tea", "ann") and not summary.has_edge("ann", "bo")
+}
+
+test "a merge that saves nothing is refused" {
+  var summary = twins()
+  expect not summary.try_merge("ann", each("tea", "ann", "nobody"))
+  expect summary.group_of("ann") == ["ann"]
+}
+
+test "an unknown node differs from one with no edges" {
+  var summary = twins()
+  expect not summary.remove_edge("cy", "tea")
+  expect summary.neighbors("cy") is none and summary.group_of("cy") is none
+  expect summary.add_node("cy")
+  expect not summary.add_node("cy")
+  expect summary.neighbors("cy")?.size == 0
+}
+
+test "a self-loop is refused, and adds no node" {
+  var summary = twins()
+  expect summary.add_edge("cy", "cy") fails SelfLoop {}
+  expect not summary.has_node("cy")
+}
+
+type Small = Int where 0 <= it < 6
+type Step = add(Small, Small) | remove(Small, Small) | merge(Small, Small)
+
+fn ordered(a: Int, b: Int) -> (Int, Int) { (min(a, b), max(a, b)) }
+
+test "a summary behaves like a set of edges" (steps: List<Step>) {
+  var summary = Summary<Int>.new(), edges = Set<(Int, Int)>()
+  for step in steps {
+    match step {
+      :add(a, b) if a == b => { expect summary.add_edge(a, b) fails SelfLoop {} }
+      :add(a, b) => { expect summary.add_edge(a, b) == edges.add(ordered(a, b)) }
+      :remove(a, b) => {
+        expect summary.remove_edge(a, b) == edges.swap_remove(ordered(a, b))
+      }
+      :merge(a, b) => _ = summary.try_merge(a, b)
+    }
+
+    expect summary.expand().map(((a, b)) => ordered(a, b)).sorted() == edges.keys().sorted()
+    expect summary.saving().entries() <= summary.saving().edges == edges.size
+    nodes = summary.nodes().sorted()
+    for a in nodes {
+      expect summary.neighbors(a)?.sorted() == nodes.filter(b => edges.has(ordered(a, b)))
+    }
+  }
+}
