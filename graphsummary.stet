@@ -4,12 +4,24 @@
 
 pub module
 
+import random
+
 import ./core/graph { Graph }
 import ./core/pairs { Id }
+import ./search/nearby { merge_nearby }
 
 // A node can be of any type that a Set can hold. Its position in `names` is its id in `graph`.
 pub type Summary<Node: Key + Copy + Owned> { names: Set<Node>, graph: Graph }
   claim @names.size == @graph.encoding.node_count()
+
+// How hard to look for merges. This affects only the time taken and the size of the summary.
+pub data Search {
+  // The number of groups that each is compared with, among those that share a neighbor with it.
+  candidates: Size = 32,
+
+  // The same edges in the same order, with the same seed, always give the same summary.
+  seed: Int = 0,
+}
 
 // An edge has to join two different nodes.
 pub data SelfLoop {}
@@ -44,6 +56,24 @@ pub fn Summary.new() -> Summary<Node> {
   claim every node: Node { not result.has_node(node) }
 
   Summary { names: Set(), graph: Graph() }
+}
+
+// Summarizes a graph. An edge that's given twice, in either direction, counts once.
+pub fn Summary.of(edges: [(Node, Node)], search: Search = Search {}) -> Summary<Node>
+    fails SelfLoop {
+  claim fails == edges.any(((a, b)) => a == b)
+  claim if succeeds {
+    every a: Node {
+      every b: Node {
+        result.has_edge(a, b) == (edges.has((a, b)) or edges.has((b, a)))
+      }
+    }
+  }
+
+  var summary = Summary<Node>.new()
+  for (a, b) in edges { summary.add_edge(a, b) }
+  summary.merge_similar(search)
+  summary
 }
 
 pub fn Summary.has_node(self, node: Node) -> Bool { @names.has(node) }
@@ -136,6 +166,16 @@ pub fn Summary.try_merge(edit self, a: Node, b: Node) -> Bool {
   g = @graph.group_of(@id_of(a) else return false)
   h = @graph.group_of(@id_of(b) else return false)
   g != h and @graph.try_merge(g, h)
+}
+
+// Looks for groups with similar neighborhoods, and merges them whenever that saves entries. Edits
+// never regroup nodes by themselves, so call this after a batch of them.
+pub fn Summary.merge_similar(edit self, search: Search = Search {}) {
+  claim @has_same_edges(old self) and @nodes() == (old self).nodes()
+  claim @saving().entries() <= (old self).saving().entries()
+
+  var rng = random.new(search.seed)
+  merge_nearby(edit @graph, search.candidates, edit rng)
 }
 
 fn Summary.id_of(self, node: Node) -> Id? { Id(try @names.position(node)) }

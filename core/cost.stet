@@ -22,8 +22,16 @@ pub fn Block.entries(self) -> Int {
   if @prefers_link() { @linked_entries() } else { @edges }
 }
 
+// Whether the block has at least half of its possible edges.
+pub fn Block.is_dense(self) -> Bool { @edges > 0 and @edges >= @possible - @edges }
+
 // The block that two blocks become when a merge puts them together.
 pub fn Block.joined(self, other: Block) -> Block {
+  // The search relies on this to skip groups that share no dense partner.
+  claim if 0 <= @edges <= @possible and 0 <= other.edges <= other.possible {
+    result.entries() >= @entries() + other.entries() - Int(@is_dense() and other.is_dense())
+  }
+
   Block { edges: @edges + other.edges, possible: @possible + other.possible }
 }
 

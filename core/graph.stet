@@ -17,7 +17,31 @@ pub fn Graph.add_node(edit self) -> Id {
   @encoding.add_node()
 }
 
+// A group's id is that of one of its members, so this also finds where a merged group went.
 pub fn Graph.group_of(self, node: Id) -> Id { @encoding.groups.group_of[node] }
+
+pub fn Graph.has_group(self, group: Id) -> Bool { @group_of(group) == group }
+
+pub fn Graph.groups(self) -> List<Id> {
+  List.filled_by(@encoding.node_count(), at => Id(at)).filter(id => @has_group(id))
+}
+
+// The groups that this one has any edge to, which may include itself.
+pub fn Graph.partners(self, group: Id) -> List<Id> { @tally.rows[group].keys() }
+
+pub fn Graph.dense_partners(self, group: Id) -> List<Id> {
+  @tally.rows[group].filter_map((other, edges) => {
+    block = Block { edges, possible: @encoding.groups.possible_edges(group, other) }
+    if block.is_dense() { some(other) } else { none }
+  })
+}
+
+// Whether this has the same nodes and edges as `before`, in no more entries.
+pub spec fn Graph.is_regrouping_of(self, before: Graph) -> Bool {
+  @encoding.node_count() == before.encoding.node_count()
+    and @encoding.has_same_edges(before.encoding)
+    and @encoding.entry_count() <= before.encoding.entry_count()
+}
 
 // Adds or removes an edge, and returns whether that changed the graph.
 pub fn Graph.set_edge(edit self, a: Id, b: Id, is_present: Bool) -> ignorable Bool {
@@ -44,8 +68,7 @@ pub fn Graph.set_edge(edit self, a: Id, b: Id, is_present: Bool) -> ignorable Bo
 // Merges two groups if that lowers the number of entries, and returns whether it did.
 pub fn Graph.try_merge(edit self, g: Id, h: Id) -> ignorable Bool {
   require g != h
-  claim @encoding.node_count() == (old @encoding).node_count()
-  claim @encoding.has_same_edges(old @encoding)
+  claim @is_regrouping_of(old self)
   claim if result { @encoding.entry_count() < (old @encoding).entry_count() }
   claim if not result { identical(self, old self) }
 
@@ -89,7 +112,7 @@ fn Graph.saving_toward(self, g: Id, h: Id, other: Id) -> Int {
 // Gives `kept` the links that the merged group will need, and then moves `gone` into it. A pair
 // that `kept` lists can only get sparser, so it stays a list unless `gone` brings edges to it.
 fn Graph.merge(edit self, kept: Id, gone: Id) {
-  for other in @tally.rows[gone].keys() + @encoding.links.rows[kept].keys() {
+  for other in @partners(gone) + @encoding.links.rows[kept].keys() {
     if other == kept or other == gone { continue }
     merged = @block(kept, other).joined(@block(gone, other))
     @encoding.set_link(kept, other, merged.prefers_link())

@@ -1,0 +1,73 @@
+import graphsummary { Saving, Search, SelfLoop, Summary }
+import random
+
+import ../core/model { Model }
+
+fn biclique(left: Int, right: Int) -> List<(Int, Int)> {
+  List.filled_by(left * right, at => (at / right, left + at % right))
+}
+
+test "two sides that are fully linked take one entry" {
+  (left, right) = each((1, 2), (1, 500), (20, 30))
+  expect Summary.of(biclique(left, right)).saving()
+    == Saving { edges: left * right, links: 1, exceptions: 0 }
+}
+
+test "a clique takes one entry" {
+  var edges = List<(Int, Int)>()
+  for a in 0..each(3, 4, 40) {
+    for b in 0..a { edges.push((a, b)) }
+  }
+
+  expect Summary.of(edges).saving() == Saving { edges: edges.size, links: 1, exceptions: 0 }
+}
+
+test "a missing edge and a stray edge are the only exceptions" {
+  edges = biclique(8, 9).filter(edge => edge != (2, 12)) + [(0, 1)]
+  expect Summary.of(edges).saving() == Saving { edges: 72, links: 1, exceptions: 2 }
+}
+
+test "repeated edges count once, and a self-loop is refused" {
+  expect Summary.of([(1, 2), (2, 1), (1, 2)]).expand() == [(1, 2)]
+  expect Summary<Int>.of([]).expand().is_empty()
+  expect Summary.of([(1, 2), (3, 3)]) fails SelfLoop {}
+}
+
+test "a node that's added later joins its like at the next search" {
+  var summary = Summary.of(biclique(3, 4))
+  for node in 3..7 { summary.add_edge(99, node) }
+  expect summary.saving() == Saving { edges: 16, links: 2, exceptions: 0 }
+  summary.merge_similar()
+  expect summary.saving().entries() == 1
+  expect summary.group_of(99)?.sorted() == [0, 1, 2, 99]
+}
+
+type NodeCount = Int where 0 <= it <= 10
+type Tenths = Int where 1 <= it <= 9
+
+test "a small graph is kept exactly, with no saving left" (
+  size: NodeCount,
+  density: Tenths,
+  seed: Int,
+) {
+  var rng = random.new(seed), summary = Summary<u32>.new(), model = Model(size)
+  for a in model.nodes() {
+    summary.add_node(a)
+    for b in 0..a {
+      if rng.below(10) >= density { continue }
+      summary.add_edge(a, u32(b))
+      model.set_edge(a, u32(b), true)
+    }
+  }
+
+  summary.merge_similar(Search { seed })
+  expect summary.expand().sorted() == model.edges.keys().filter(((a, b)) => a < b).sorted()
+
+  model.labels = model.nodes().map(node => summary.group_of(node)?.min() else panic("no group"))
+  entries = model.entry_count()
+  expect summary.saving().entries() == entries
+  groups = Set.of(model.labels).keys()
+  for at, a in groups {
+    for b in groups[..at] { expect model.merged(a, b).entry_count() >= entries }
+  }
+}
