@@ -9,6 +9,7 @@ import random
 import ./core/graph { Graph }
 import ./core/pairs { Id }
 import ./search/nearby { merge_nearby }
+import ./search/sketches { merge_by_sketches }
 
 // A node can be of any type that a Set can hold. Its position in `names` is its id in `graph`.
 pub type Summary<Node: Key + Copy + Owned> { names: Set<Node>, graph: Graph }
@@ -16,7 +17,11 @@ pub type Summary<Node: Key + Copy + Owned> { names: Set<Node>, graph: Graph }
 
 // How hard to look for merges. This affects only the time taken and the size of the summary.
 pub data Search {
-  // The number of groups that each is compared with, among those that share a neighbor with it.
+  // The number of passes that look across the whole graph for groups with similar neighbors.
+  rounds: Size = 20,
+
+  // The number of groups that each is then compared with, among those that share a neighbor with
+  // it.
   candidates: Size = 32,
 
   // The same edges in the same order, with the same seed, always give the same summary.
@@ -175,6 +180,7 @@ pub fn Summary.merge_similar(edit self, search: Search = Search {}) {
   claim @saving().entries() <= (old self).saving().entries()
 
   var rng = random.new(search.seed)
+  merge_by_sketches(edit @graph, search.rounds, edit rng)
   merge_nearby(edit @graph, search.candidates, edit rng)
 }
 

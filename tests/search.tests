@@ -1,6 +1,7 @@
 import graphsummary { Saving, Search, SelfLoop, Summary }
 import random
 
+import ../bench/samples { Shape, sample }
 import ../core/model { Model }
 
 fn biclique(left: Int, right: Int) -> List<(Int, Int)> {
@@ -24,7 +25,8 @@ test "a clique takes one entry" {
 
 test "a missing edge and a stray edge are the only exceptions" {
   edges = biclique(8, 9).filter(edge => edge != (2, 12)) + [(0, 1)]
-  expect Summary.of(edges).saving() == Saving { edges: 72, links: 1, exceptions: 2 }
+  summary = Summary.of(edges, Search { seed: each(0..20) })
+  expect summary.saving() == Saving { edges: 72, links: 1, exceptions: 2 }
 }
 
 test "repeated edges count once, and a self-loop is refused" {
@@ -40,6 +42,22 @@ test "a node that's added later joins its like at the next search" {
   summary.merge_similar()
   expect summary.saving().entries() == 1
   expect summary.group_of(99)?.sorted() == [0, 1, 2, 99]
+}
+
+test "planted groups are found, among noise and among hubs" {
+  (shape, planted_saving) = each((Shape.blocks, 0.9), (Shape.cliques, 0.75), (Shape.profiles, 0.9))
+  expect Summary.of(sample(shape, 20_000)).saving().fraction() > planted_saving - 0.01
+}
+
+test "the same seed gives the same groups" {
+  edges = sample(:copying, 2000)
+  (first, second) = (Summary.of(edges), Summary.of(edges))
+  expect first.nodes().all(node => first.group_of(node) == second.group_of(node))
+}
+
+test "with no search, the summary is the list of edges" {
+  summary = Summary.of(biclique(3, 4), Search { rounds: 0, candidates: 0 })
+  expect summary.saving() == Saving { edges: 12, links: 0, exceptions: 12 }
 }
 
 type NodeCount = Int where 0 <= it <= 10
@@ -60,7 +78,7 @@ test "a small graph is kept exactly, with no saving left" (
     }
   }
 
-  summary.merge_similar(Search { seed })
+  summary.merge_similar(Search { rounds: each(0, 20), seed })
   expect summary.expand().sorted() == model.edges.keys().filter(((a, b)) => a < b).sorted()
 
   model.labels = model.nodes().map(node => summary.group_of(node)?.min() else panic("no group"))

@@ -1,0 +1,78 @@
+// Finds merges by sorting groups by MinHash sketches of their dense partners. That brings similar
+// groups together even where all their partners are hubs, and too many groups share each one for
+// them all to be compared.
+
+import random { Rng }
+import splitmix
+
+import ../core/graph { Graph }
+import ../core/pairs { Id }
+
+const hash_count = 16
+
+// The number of groups after it, in sorted order, that each group is compared with.
+const window = 16
+
+// A stricter start would merge only the exact twins on both sides of a block. That strands the two
+// ends of a missing edge, since neither then saves an entry by joining its side.
+const first_threshold = 0.5
+
+// Two sketches agree at each position with a probability of their partners' Jaccard similarity.
+type Sketch { group: Id, partner_count: Int, minima: [u32; hash_count] }
+
+// Each round asks for less similarity than the last, so that a group's best matches come first.
+pub fn merge_by_sketches(edit graph: Graph, rounds: Size, edit rng: Rng) {
+  claim graph.is_regrouping_of(old graph)
+
+  for round in 0..rounds {
+    threshold = first_threshold * F64(rounds - round) / F64(rounds)
+    merge_round(edit graph, threshold, rng.next())
+  }
+}
+
+// Makes the merges that save an entry for at least this share of both groups' dense partners.
+fn merge_round(edit graph: Graph, threshold: F64, salt: u64) {
+  claim graph.is_regrouping_of(old graph)
+
+  var sketches = graph.groups().filter_map(group => Sketch.of(graph, group, salt))
+  sketches.sort_by(sketch => sketch.minima[..])
+  for at, sketch in sketches {
+    other = sketch.closest(sketches[at + 1..].first_items(window), threshold) else continue
+    (g, h) = (graph.group_of(sketch.group), graph.group_of(other.group))
+    wanted = threshold * F64(max(sketch.partner_count, other.partner_count))
+    if g != h and graph.merge_saving(g, h) is some(saving) and F64(saving) >= wanted {
+      graph.try_merge(g, h)
+    }
+  }
+}
+
+// Returns none for a group with no dense partner, since no merge with it can save anything.
+fn Sketch.of(graph: Graph, group: Id, salt: u64) -> Sketch? {
+  partners = graph.dense_partners(group)
+  if partners.is_empty() { return none }
+  Sketch { group, partner_count: partners.size, minima: min_hashes(partners, salt) }
+}
+
+simd fn min_hashes(ids: [Id], salt: u64) -> [u32; hash_count] {
+  var minima = [u32.max_value(); hash_count]
+  for id in ids {
+    // The two halves of one hash make all the others, as in double hashing.
+    hash = splitmix.mix(salt +% u64(id))
+    (start, step) = (u32.wrap(hash), u32(hash >> 32))
+    for k in 0..hash_count { minima[k] = min(minima[k], start +% u32(k) *% step) }
+  }
+
+  minima
+}
+
+// Returns the most similar of the others, unless even that one is below the threshold.
+fn Sketch.closest(self, others: [Sketch], threshold: F64) -> Sketch? {
+  best = try others.min_by(other => -@agreements(other))
+  if F64(@agreements(best)) >= threshold * F64(hash_count) { best } else { none }
+}
+
+fn Sketch.agreements(self, other: Sketch) -> Int {
+  var count = 0
+  for k in 0..hash_count { count += Int(@minima[k] == other.minima[k]) }
+  count
+}
