@@ -4,6 +4,8 @@
 
 pub module
 
+part description
+
 import random
 
 import ./core/graph { Graph }

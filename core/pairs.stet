@@ -23,6 +23,19 @@ pub fn Pairs.has(self, a: Id, b: Id) -> Bool {
   a < @rows.size and @rows[a].has(b)
 }
 
+// Returns each pair once, in order, with its lower id first.
+pub fn Pairs.list(self) -> List<(Id, Id)> {
+  var pairs = List<(Id, Id)>()
+  for a, row in @rows {
+    for b in row {
+      if a <= b { pairs.push((Id(a), b)) }
+    }
+  }
+
+  pairs.sort()
+  pairs
+}
+
 // Makes room for the next id, which has no partners yet.
 pub fn Pairs.add_id(edit self) {
   claim @rows.size == old @rows.size + 1 and @size == old @size
