@@ -6,6 +6,7 @@ pub module
 
 part description
 
+import json { Json }
 import random
 
 import ./core/graph { Graph }

@@ -1,7 +1,7 @@
 // A graph, stored as groups, links between groups and exceptions.
 //
-// Only `toggle_edge` changes which edges there are. The other methods change how the same edges are
-// written down, so no choice of groups or links can lose one.
+// Only `toggle_edge` and `toggle_block` change which edges there are. The other methods change how
+// the same edges are written down, so no choice of groups or links can lose one.
 
 import ./pairs { Id, Pairs, is_same_pair }
 import ./partition { Partition }
@@ -92,6 +92,9 @@ pub fn Encoding.toggle_edge(edit self, a: Id, b: Id) {
 
   @exceptions.toggle(a, b)
 }
+
+// Toggles every edge between two groups at once.
+pub fn Encoding.toggle_block(edit self, g: Id, h: Id) { @links.toggle(g, h) }
 
 // Writes the edges between two groups as a link and what's missing, or else as a list. Each form's
 // exceptions are exactly the pairs of nodes that the other form leaves out.

@@ -56,13 +56,25 @@ pub fn Graph.set_edge(edit self, a: Id, b: Id, is_present: Bool) -> ignorable Bo
   }
 
   if @encoding.has_edge(a, b) == is_present { return false }
-  (g, h) = (@group_of(a), @group_of(b))
-  change = if is_present { 1 } else { -1 }
   @encoding.toggle_edge(a, b)
+  @count_change(@group_of(a), @group_of(b), if is_present { 1 } else { -1 })
+  true
+}
+
+// Adds every possible edge between two groups, unless they already have some.
+pub fn Graph.try_fill(edit self, g: Id, h: Id) -> Bool {
+  if @tally.get(g, h) > 0 { return false }
+  edges = @encoding.groups.possible_edges(g, h)
+  @encoding.toggle_block(g, h)
+  @count_change(g, h, edges)
+  true
+}
+
+// Counts edges that were added or removed between two groups, and gives the pair its shorter form.
+fn Graph.count_change(edit self, g: Id, h: Id, change: Int) {
   @tally.add(g, h, change)
   @edge_count += change
   @encoding.set_link(g, h, @block(g, h).prefers_link())
-  true
 }
 
 // Merges two groups if that lowers the number of entries, and returns whether it did.
@@ -109,9 +121,10 @@ fn Graph.saving_toward(self, g: Id, h: Id, other: Id) -> Int {
   first.entries() + second.entries() - first.joined(second).entries()
 }
 
-// Gives `kept` the links that the merged group will need, and then moves `gone` into it. A pair
-// that `kept` lists can only get sparser, so it stays a list unless `gone` brings edges to it.
-fn Graph.merge(edit self, kept: Id, gone: Id) {
+// Moves `gone` into `kept`, whatever that costs.
+pub fn Graph.merge(edit self, kept: Id, gone: Id) {
+  // First `kept` gets the links that the merged group will need. A pair that it lists stays a list
+  // unless `gone` brings edges to it.
   for other in @partners(gone) + @encoding.links.rows[kept].keys() {
     if other == kept or other == gone { continue }
     merged = @block(kept, other).joined(@block(gone, other))

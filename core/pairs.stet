@@ -23,12 +23,13 @@ pub fn Pairs.has(self, a: Id, b: Id) -> Bool {
   a < @rows.size and @rows[a].has(b)
 }
 
-// Returns each pair once, in order, with its lower id first.
-pub fn Pairs.list(self) -> List<(Id, Id)> {
-  var pairs = List<(Id, Id)>()
-  for a, row in @rows {
-    for b in row {
-      if a <= b { pairs.push((Id(a), b)) }
+// Returns each pair once, as the positions of its ids in `order`, sorted and with the lower first.
+pub fn Pairs.positions_in(self, order: Set<Id>) -> List<(Int, Int)> {
+  var pairs = List<(Int, Int)>()
+  for first in 0..order.size {
+    for partner in @rows[order.key_at(first)] {
+      second = order.position(partner) else panic("the order has every id that's in a pair")
+      if first <= second { pairs.push((first, second)) }
     }
   }
 
