@@ -4,7 +4,7 @@
 
 pub module
 
-part description
+part description, misfits
 
 import json { Json }
 import random
