@@ -185,6 +185,7 @@ pub fn Summary.merge_similar(edit self, search: Search = Search {}) {
   var rng = random.new(search.seed)
   merge_by_sketches(edit @graph, search.rounds, edit rng)
   merge_nearby(edit @graph, search.candidates, edit rng)
+  @graph.shrink_to_fit()
 }
 
 fn Summary.id_of(self, node: Node) -> Id? { Id(try @names.position(node)) }

@@ -148,3 +148,10 @@ fn Encoding.copy_links(edit self, source: Id, target: Id) {
     @set_link(target, group, @links.has(source, group))
   }
 }
+
+pub fn Encoding.shrink_to_fit(edit self) {
+  claim @has_same_edges(old self)
+
+  @links.shrink_to_fit()
+  @exceptions.shrink_to_fit()
+}

@@ -136,6 +136,14 @@ pub fn Graph.merge(edit self, kept: Id, gone: Id) {
   @tally.merge(kept, gone)
 }
 
+// Frees the room that edges took before merges replaced them with links.
+pub fn Graph.shrink_to_fit(edit self) {
+  claim @is_regrouping_of(old self)
+
+  @encoding.shrink_to_fit()
+  @tally.shrink_to_fit()
+}
+
 fn Graph.heavier_first(self, g: Id, h: Id) -> (Id, Id) {
   if @weight(g) >= @weight(h) { (g, h) } else { (h, g) }
 }

@@ -128,3 +128,12 @@ pub fn Pairs.remove_all(edit self, id: Id) {
     @toggle(id, @rows[id].key_at(0))
   }
 }
+
+pub fn Pairs.shrink_to_fit(edit self) {
+  claim @rows.size == old @rows.size and @size == old @size
+  claim every x: Id {
+    every y: Id { @has(x, y) == (old self).has(x, y) }
+  }
+
+  for edit row in @rows { row.shrink_to_fit() }
+}

@@ -30,3 +30,7 @@ pub fn Tally.merge(edit self, kept: Id, gone: Id) {
     @add(kept, if other == gone { kept } else { other }, edges)
   }
 }
+
+pub fn Tally.shrink_to_fit(edit self) {
+  for edit row in @rows { row.shrink_to_fit() }
+}
