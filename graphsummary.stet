@@ -17,6 +17,7 @@ import ./search/sketches { merge_by_sketches }
 // A node can be of any type that a Set can hold. Its position in `names` is its id in `graph`.
 pub type Summary<Node: Key + Copy + Owned> { names: Set<Node>, graph: Graph }
   claim @names.size == @graph.encoding.node_count()
+  claim @graph.has_shortest_forms()
 
 // How hard to look for merges. This affects only the time taken and the size of the summary.
 pub data Search {

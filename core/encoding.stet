@@ -94,7 +94,21 @@ pub fn Encoding.toggle_edge(edit self, a: Id, b: Id) {
 }
 
 // Toggles every edge between two groups at once.
-pub fn Encoding.toggle_block(edit self, g: Id, h: Id) { @links.toggle(g, h) }
+pub fn Encoding.toggle_block(edit self, g: Id, h: Id) {
+  claim @has_toggled_block(old self, g, h)
+
+  @links.toggle(g, h)
+}
+
+pub spec fn Encoding.has_toggled_block(self, before: Encoding, g: Id, h: Id) -> Bool {
+  every x, x_group in @groups.group_of {
+    every y, y_group in @groups.group_of {
+      x == y
+        or (@has_edge(Id(x), Id(y)) != before.has_edge(Id(x), Id(y)))
+          == is_same_pair(x_group, y_group, g, h)
+    }
+  }
+}
 
 // Writes the edges between two groups as a link and what's missing, or else as a list. Each form's
 // exceptions are exactly the pairs of nodes that the other form leaves out.
@@ -120,7 +134,13 @@ pub fn Encoding.set_link(edit self, g: Id, h: Id, is_linked: Bool) {
 // Moves the members of `gone` into `kept`, whose links then cover them too.
 pub fn Encoding.merge(edit self, kept: Id, gone: Id) {
   require kept != gone, kept < @node_count(), gone < @node_count()
-  claim @node_count() == (old self).node_count()
+  claim @groups.has_merged(old @groups, kept, gone)
+  claim every g: Id {
+    every h: Id {
+      @links.has(g, h) == (g != gone and h != gone and (old @links).has(g, h))
+    }
+  }
+
   claim @has_same_edges(old self)
 
   // Once the two groups have the same links, it makes no difference which of them a node is in.
@@ -136,6 +156,12 @@ fn Encoding.copy_links(edit self, source: Id, target: Id) {
   require @links.has(source, target) == @links.has(source, source)
   claim identical(@groups, old @groups)
   claim @has_same_edges(old self)
+  claim every g: Id {
+    every h: Id {
+      g == target or h == target or @links.has(g, h) == (old @links).has(g, h)
+    }
+  }
+
   claim every group: Id { @links.has(target, group) == @links.has(source, group) }
 
   linked = @links.rows[source].keys() + @links.rows[target].keys()

@@ -1,7 +1,13 @@
 // A summarized graph of numbered nodes. It keeps each pair of groups in its shorter form, and
 // merges groups only if that saves entries.
 
+part forms
+
 import ./cost { Block }
+import ./counting {
+  arcs, arcs_of_same_edges, arcs_of_no_edges, arcs_of_full, arcs_of_joined, arcs_of_toggled,
+  is_toggled,
+}
 import ./encoding { Encoding }
 import ./pairs { Id, is_same_pair }
 import ./tally { Tally }
@@ -9,12 +15,18 @@ import ./tally { Tally }
 pub type Graph { pub readonly encoding: Encoding, tally: Tally, pub readonly edge_count: Int }
 
 pub fn Graph.new() -> Graph {
+  claim result.has_shortest_forms()
+
   Graph { encoding: Encoding(), tally: Tally(), edge_count: 0 }
 }
 
 pub fn Graph.add_node(edit self) -> Id {
+  claim if (old self).has_shortest_forms() { @has_shortest_forms() }
+
   @tally.add_group()
-  @encoding.add_node()
+  node = @encoding.add_node()
+  proof if (old self).has_true_counts() { new_node_keeps_counts(old self, self, node) }
+  node
 }
 
 // A group's id is that of one of its members, so this also finds where a merged group went.
@@ -41,6 +53,7 @@ pub spec fn Graph.is_regrouping_of(self, before: Graph) -> Bool {
   @encoding.node_count() == before.encoding.node_count()
     and @encoding.has_same_edges(before.encoding)
     and @encoding.entry_count() <= before.encoding.entry_count()
+    and (@has_shortest_forms() or not before.has_shortest_forms())
 }
 
 // Adds or removes an edge, and returns whether that changed the graph.
@@ -48,6 +61,7 @@ pub fn Graph.set_edge(edit self, a: Id, b: Id, is_present: Bool) -> ignorable Bo
   require a != b
   claim result == ((old @encoding).has_edge(a, b) != is_present)
   claim identical(@encoding.groups, old @encoding.groups)
+  claim if (old self).has_shortest_forms() { @has_shortest_forms() }
   claim every x: Id {
     every y: Id {
       @encoding.has_edge(x, y)
@@ -58,15 +72,20 @@ pub fn Graph.set_edge(edit self, a: Id, b: Id, is_present: Bool) -> ignorable Bo
   if @encoding.has_edge(a, b) == is_present { return false }
   @encoding.toggle_edge(a, b)
   @count_change(@group_of(a), @group_of(b), if is_present { 1 } else { -1 })
+  proof if (old self).has_true_counts() { edit_keeps_counts(old self, self, a, b) }
   true
 }
 
 // Adds every possible edge between two groups, unless they already have some.
 pub fn Graph.try_fill(edit self, g: Id, h: Id) -> Bool {
+  claim identical(@encoding.groups, old @encoding.groups)
+  claim if (old self).has_shortest_forms() { @has_shortest_forms() }
+
   if @tally.get(g, h) > 0 { return false }
   edges = @encoding.groups.possible_edges(g, h)
   @encoding.toggle_block(g, h)
   @count_change(g, h, edges)
+  proof if (old self).has_true_counts() { fill_keeps_counts(old self, self, g, h) }
   true
 }
 
@@ -123,17 +142,55 @@ fn Graph.saving_toward(self, g: Id, h: Id, other: Id) -> Int {
 
 // Moves `gone` into `kept`, whatever that costs.
 pub fn Graph.merge(edit self, kept: Id, gone: Id) {
-  // First `kept` gets the links that the merged group will need. A pair that it lists stays a list
-  // unless `gone` brings edges to it.
-  for other in @partners(gone) + @encoding.links.rows[kept].keys() {
+  require kept != gone, kept < @encoding.node_count(), gone < @encoding.node_count()
+  claim @encoding.node_count() == (old @encoding).node_count()
+  claim @encoding.has_same_edges(old @encoding)
+  claim if (old self).has_shortest_forms() { @has_shortest_forms() }
+
+  @link_as_merged(kept, gone)
+  @encoding.merge(kept, gone)
+  @tally.merge(kept, gone)
+  proof if (old self).has_true_counts() { merge_keeps_counts(old self, self, kept, gone) }
+  proof links_after_merge(old self, self, kept, gone)
+}
+
+// Gives `kept` the links that it will need once `gone` has joined it.
+fn Graph.link_as_merged(edit self, kept: Id, gone: Id) {
+  claim identical(@encoding.groups, old @encoding.groups) and identical(@tally, old @tally)
+  claim @encoding.has_same_edges(old @encoding)
+  claim @has_same_other_links(old self, kept)
+  claim if (old self).has_shortest_forms() {
+    every g: Id {
+      g == gone
+        or not @has_pair(kept, g)
+        or @encoding.links.has(kept, g) == (old self).should_link_merged(kept, gone, g)
+    }
+  }
+
+  // A pair that `kept` lists stays a list, unless `gone` brings edges to it.
+  others = @partners(gone) + @encoding.links.rows[kept].keys()
+  prove every g: Id {
+    others.has(g) or (@tally.count(gone, g) == 0 and not @encoding.links.has(kept, g))
+  }
+
+  for at, other in others {
+    invariant identical(@encoding.groups, old @encoding.groups) and identical(@tally, old @tally)
+    invariant @encoding.has_same_edges(old @encoding)
+    invariant @has_same_other_links(old self, kept)
+    invariant every g: Id {
+      @encoding.links.has(kept, g)
+        == if g != kept and g != gone and others[..at].has(g) {
+          (old self).should_link_merged(kept, gone, g)
+        } else {
+          (old @encoding).links.has(kept, g)
+        }
+    }
+
     if other == kept or other == gone { continue }
-    merged = @block(kept, other).joined(@block(gone, other))
-    @encoding.set_link(kept, other, merged.prefers_link())
+    @encoding.set_link(kept, other, @merged_block(kept, gone, other).prefers_link())
   }
 
   @encoding.set_link(kept, kept, @merged_inside(kept, gone).prefers_link())
-  @encoding.merge(kept, gone)
-  @tally.merge(kept, gone)
 }
 
 // Frees the room that edges took before merges replaced them with links.
@@ -142,6 +199,7 @@ pub fn Graph.shrink_to_fit(edit self) {
 
   @encoding.shrink_to_fit()
   @tally.shrink_to_fit()
+  proof if (old self).has_true_counts() { rewriting_keeps_counts(old self, self) }
 }
 
 fn Graph.heavier_first(self, g: Id, h: Id) -> (Id, Id) {
@@ -154,6 +212,8 @@ fn Graph.weight(self, group: Id) -> Int {
 }
 
 fn Graph.block(self, g: Id, h: Id) -> Block {
+  claim result.edges == @tally.count(g, h) and result.possible == @room(g, h)
+
   Block { edges: @tally.get(g, h), possible: @encoding.groups.possible_edges(g, h) }
 }
 
@@ -162,4 +222,9 @@ fn Graph.entries(self, g: Id, h: Id) -> Int { @block(g, h).entries() }
 // The edges that would be inside the group, if these two were merged.
 fn Graph.merged_inside(self, g: Id, h: Id) -> Block {
   @block(g, g).joined(@block(g, h)).joined(@block(h, h))
+}
+
+// The edges that the group would have with another, if these two were merged.
+fn Graph.merged_block(self, g: Id, h: Id, other: Id) -> Block {
+  @block(g, other).joined(@block(h, other))
 }

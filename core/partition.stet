@@ -33,6 +33,7 @@ pub fn Partition.add_node(edit self) -> Id {
 pub fn Partition.merge(edit self, kept: Id, gone: Id) {
   require kept != gone, kept < @members.size, gone < @members.size
   claim @group_of.size == old @group_of.size
+  claim @has_merged(old self, kept, gone)
   claim every node, group in old @group_of {
     @group_of[node] == if group == gone { kept } else { group }
   }
@@ -40,6 +41,15 @@ pub fn Partition.merge(edit self, kept: Id, gone: Id) {
   moved = replace(edit @members[gone], [])
   for node in moved { @group_of[node] = kept }
   @members[kept].extend(moved)
+}
+
+pub spec fn Partition.has_merged(self, before: Partition, kept: Id, gone: Id) -> Bool {
+  max(kept, gone) < @members.size == before.members.size
+    and @members[kept] == before.members[kept] + before.members[gone]
+    and @members[gone].size == 0
+    and every group, nodes in @members {
+      group == kept or group == gone or nodes == before.members[group]
+    }
 }
 
 pub fn Partition.members_of_all(self, groups: Set<Id>) -> List<Id> {

@@ -1,17 +1,40 @@
 // The number of edges between each pair of groups.
 
-import ./pairs { Id }
+import ./pairs { Id, is_same_pair }
 
 // A count is kept in the rows of both its groups. A pair with no edges has no entry.
 pub type Tally { pub readonly rows: List<Map<Id, Int>> }
+  claim every g: Id {
+    every h: Id { count_in(@rows, g, h) == count_in(@rows, h, g) }
+  }
+
+spec fn count_in(rows: [Map<Id, Int>], g: Id, h: Id) -> Int {
+  if g < rows.size { rows[g].get(h) else 0 } else { 0 }
+}
+
+pub spec fn Tally.count(self, g: Id, h: Id) -> Int { count_in(@rows, g, h) }
 
 pub fn Tally.new() -> Tally { Tally { rows: [] } }
 
-pub fn Tally.get(self, g: Id, h: Id) -> Int { @rows[g].get(h) else 0 }
+pub fn Tally.get(self, g: Id, h: Id) -> Int {
+  claim result == @count(g, h)
 
-pub fn Tally.add_group(edit self) { @rows.push(Map()) }
+  @rows[g].get(h) else 0
+}
+
+pub fn Tally.add_group(edit self) {
+  claim @has_same_counts(old self)
+
+  @rows.push(Map())
+}
 
 pub fn Tally.add(edit self, g: Id, h: Id, change: Int) {
+  claim every x: Id {
+    every y: Id {
+      @count(x, y) == (old self).count(x, y) + if is_same_pair(x, y, g, h) { change } else { 0 }
+    }
+  }
+
   edges = @get(g, h) + change
   if edges == 0 {
     @rows[g].swap_remove(h)
@@ -24,13 +47,49 @@ pub fn Tally.add(edit self, g: Id, h: Id, change: Int) {
 
 // Counts the edges of `gone` as edges of `kept`.
 pub fn Tally.merge(edit self, kept: Id, gone: Id) {
-  moved = replace(edit @rows[gone], Map())
-  for other, edges in moved {
-    @rows[other].swap_remove(gone)
+  require kept != gone
+  claim @has_moved(old self, kept, gone, [])
+
+  others = @rows[gone].keys()
+  for at, other in others {
+    invariant @has_moved(old self, kept, gone, others[at..])
+
+    edges = @get(gone, other)
+    @add(gone, other, -edges)
     @add(kept, if other == gone { kept } else { other }, edges)
   }
 }
 
 pub fn Tally.shrink_to_fit(edit self) {
+  claim @has_same_counts(old self)
+
   for edit row in @rows { row.shrink_to_fit() }
+}
+
+pub spec fn Tally.has_same_counts(self, other: Tally) -> Bool {
+  every g: Id {
+    every h: Id { @count(g, h) == other.count(g, h) }
+  }
+}
+
+// Whether the counts of `gone` have moved to `kept`, apart from those with the `pending` groups.
+pub spec fn Tally.has_moved(self, before: Tally, kept: Id, gone: Id, pending: [Id]) -> Bool {
+  (every g: Id {
+    @count(gone, g) == if pending.has(g) { before.count(gone, g) } else { 0 }
+  })
+    and @count_inside(kept, gone) == before.count_inside(kept, gone)
+    and (every g: Id {
+      g == kept
+        or g == gone
+        or @count(kept, g) + @count(gone, g) == before.count(kept, g) + before.count(gone, g)
+    })
+    and every g: Id {
+      every h: Id {
+        g == kept or g == gone or h == kept or h == gone or @count(g, h) == before.count(g, h)
+      }
+    }
+}
+
+pub spec fn Tally.count_inside(self, g: Id, h: Id) -> Int {
+  @count(g, g) + @count(g, h) + @count(h, h)
 }

@@ -1,0 +1,109 @@
+// Defines the number of edges between two lists of nodes, and proves how it changes. Nothing here
+// is compiled.
+
+import ./encoding { Encoding }
+import ./pairs { Id, is_same_pair }
+
+// The number of ways to follow an edge from `left` to `right`. An edge inside one list counts
+// twice.
+pub spec fn arcs(graph: Encoding, left: [Id], right: [Id]) -> Int {
+  opaque
+  left.sum(a => degree(graph, a, right))
+}
+
+spec fn degree(graph: Encoding, a: Id, right: [Id]) -> Int {
+  right.count(b => graph.has_edge(a, b))
+}
+
+pub proof fn arcs_of_same_edges(before: Encoding, after: Encoding, left: [Id], right: [Id]) {
+  require every a in left {
+    every b in right { after.has_edge(a, b) == before.has_edge(a, b) }
+  }
+
+  claim arcs(after, left, right) == arcs(before, left, right)
+
+  prove every a in left { degree(after, a, right) == degree(before, a, right) }
+}
+
+pub proof fn arcs_of_joined(graph: Encoding, first: [Id], second: [Id], other: [Id]) {
+  claim arcs(graph, first + second, other) == arcs(graph, first, other) + arcs(graph, second, other)
+  claim arcs(graph, other, first + second) == arcs(graph, other, first) + arcs(graph, other, second)
+  claim arcs(graph, [], other) == 0 and arcs(graph, other, []) == 0
+
+  prove every a in other {
+    degree(graph, a, first + second) == degree(graph, a, first) + degree(graph, a, second)
+  }
+}
+
+pub spec fn is_toggled(before: Encoding, after: Encoding, a: Id, b: Id) -> Bool {
+  a != b and every x: Id {
+    every y: Id {
+      after.has_edge(x, y) == (before.has_edge(x, y) != is_same_pair(x, y, a, b))
+    }
+  }
+}
+
+pub proof fn arcs_of_toggled(
+  before: Encoding,
+  after: Encoding,
+  a: Id,
+  b: Id,
+  left: [Id],
+  right: [Id],
+) {
+  require is_toggled(before, after, a, b), left.all_distinct(id => id), right.all_distinct(id => id)
+
+  spec ways = Int(left.has(a) and right.has(b)) + Int(left.has(b) and right.has(a))
+  claim arcs(after, left, right)
+    == arcs(before, left, right) + if after.has_edge(a, b) { ways } else { -ways }
+
+  if left.last() is some(last) {
+    arcs_of_toggled(before, after, a, b, left[..left.size - 1], right)
+    degree_of_toggled(before, after, a, b, last, right)
+  }
+}
+
+proof fn degree_of_toggled(before: Encoding, after: Encoding, a: Id, b: Id, node: Id, right: [Id]) {
+  require is_toggled(before, after, a, b), right.all_distinct(id => id)
+
+  spec ways = Int(node == a and right.has(b)) + Int(node == b and right.has(a))
+  claim degree(after, node, right)
+    == degree(before, node, right) + if after.has_edge(a, b) { ways } else { -ways }
+
+  if right.size > 0 {
+    degree_of_toggled(before, after, a, b, node, right[..right.size - 1])
+  }
+}
+
+pub proof fn arcs_of_no_edges(graph: Encoding, left: [Id], right: [Id]) {
+  claim arcs(graph, left, right) >= 0
+  claim (arcs(graph, left, right) == 0) == every a in left {
+    every b in right { not graph.has_edge(a, b) }
+  }
+}
+
+pub proof fn arcs_of_full(graph: Encoding, left: [Id], right: [Id], is_inside: Bool) {
+  require if is_inside {
+    left == right
+  } else {
+    every a in left { not right.has(a) }
+  }
+
+  require right.all_distinct(id => id)
+  require every a in left {
+    every b in right { graph.has_edge(a, b) == (a != b) }
+  }
+
+  claim arcs(graph, left, right) == left.size * (right.size - Int(is_inside))
+
+  prove every a in left { degree(graph, a, right) == right.size - Int(is_inside) } by {
+    degree_of_full(graph, a, right)
+  }
+}
+
+proof fn degree_of_full(graph: Encoding, a: Id, right: [Id]) {
+  require right.all_distinct(id => id), every b in right { graph.has_edge(a, b) == (a != b) }
+  claim degree(graph, a, right) == right.size - Int(right.has(a))
+
+  if right.size > 0 { degree_of_full(graph, a, right[..right.size - 1]) }
+}
