@@ -52,6 +52,7 @@ pub fn Graph.dense_partners(self, group: Id) -> List<Id> {
 pub spec fn Graph.is_regrouping_of(self, before: Graph) -> Bool {
   @encoding.node_count() == before.encoding.node_count()
     and @encoding.has_same_edges(before.encoding)
+    and @edge_count == before.edge_count
     and @encoding.entry_count() <= before.encoding.entry_count()
     and (@has_shortest_forms() or not before.has_shortest_forms())
 }
@@ -94,6 +95,11 @@ fn Graph.count_change(edit self, g: Id, h: Id, change: Int) {
   @tally.add(g, h, change)
   @edge_count += change
   @encoding.set_link(g, h, @block(g, h).prefers_link())
+  @check_entry_count()
+}
+
+fn Graph.check_entry_count(self) {
+  if @encoding.entry_count() > @edge_count { panic("the entries never outnumber the edges") }
 }
 
 // Merges two groups if that lowers the number of entries, and returns whether it did.
@@ -150,6 +156,7 @@ pub fn Graph.merge(edit self, kept: Id, gone: Id) {
   @link_as_merged(kept, gone)
   @encoding.merge(kept, gone)
   @tally.merge(kept, gone)
+  @check_entry_count()
   proof if (old self).has_true_counts() { merge_keeps_counts(old self, self, kept, gone) }
   proof links_after_merge(old self, self, kept, gone)
 }
