@@ -15,3 +15,15 @@
 5. The links and exceptions never outnumber my graph's edges.
 6. A merge is accepted only if it lowers the number of links and exceptions.
 7. Each of my nodes is in exactly one group.
+
+## Other rules
+- If both forms of a pair take the same number of entries, it's a plain list.
+- The saving counts links and exceptions only, and not the list of which node is in which group.
+- An edge that's given twice, in either direction, counts once.
+- Adding an edge adds any node that's new, in a group of its own. Removing one keeps its nodes.
+- An edit never moves a node to another group.
+- A node that's alone in its group, or is in no exception, is never a misfit. Of two misfits that
+  tie, the one that was added first comes first.
+- The same edges in the same order, with the same `Search`, give the same summary.
+- Restoring keeps a description's groups as given, adds the nodes in that order, and rewrites any
+  pair of groups that was described in its longer form.
