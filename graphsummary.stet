@@ -18,7 +18,7 @@ import ./search/sketches { merge_by_sketches }
 pub type Summary<Node: Key + Copy + Owned> { names: Set<Node>, graph: Graph }
   claim @names.size == @graph.encoding.node_count()
   claim @graph.has_shortest_forms()
-  claim @graph.encoding.links.size + @graph.encoding.exceptions.size <= @graph.edge_count
+  claim @graph.is_within_edge_count()
 
 // How hard to look for merges. This affects only the time taken and the size of the summary.
 pub data Search {

@@ -166,6 +166,8 @@ fn Encoding.copy_links(edit self, source: Id, target: Id) {
 
   linked = @links.rows[source].keys() + @links.rows[target].keys()
   for at, group in linked {
+    // Each pass rewrites one pair, and keeps its edges.
+    invariant identical(@groups, old @groups) and @has_same_edges(old self)
     invariant every g: Id { @links.has(source, g) == (old @links).has(source, g) }
     invariant every g: Id {
       linked[at..].has(g) or @links.has(target, g) == @links.has(source, g)

@@ -22,6 +22,7 @@ pub fn Graph.new() -> Graph {
 
 pub fn Graph.add_node(edit self) -> Id {
   claim if (old self).has_shortest_forms() { @has_shortest_forms() }
+  claim if (old self).is_within_edge_count() { @is_within_edge_count() }
 
   @tally.add_group()
   node = @encoding.add_node()
@@ -48,6 +49,10 @@ pub fn Graph.dense_partners(self, group: Id) -> List<Id> {
   })
 }
 
+pub spec fn Graph.is_within_edge_count(self) -> Bool {
+  @encoding.links.size + @encoding.exceptions.size <= @edge_count
+}
+
 // Whether this has the same nodes and edges as `before`, in no more entries.
 pub spec fn Graph.is_regrouping_of(self, before: Graph) -> Bool {
   @encoding.node_count() == before.encoding.node_count()
@@ -63,6 +68,7 @@ pub fn Graph.set_edge(edit self, a: Id, b: Id, is_present: Bool) -> ignorable Bo
   claim result == ((old @encoding).has_edge(a, b) != is_present)
   claim identical(@encoding.groups, old @encoding.groups)
   claim if (old self).has_shortest_forms() { @has_shortest_forms() }
+  claim if (old self).is_within_edge_count() { @is_within_edge_count() }
   claim every x: Id {
     every y: Id {
       @encoding.has_edge(x, y)
@@ -81,6 +87,7 @@ pub fn Graph.set_edge(edit self, a: Id, b: Id, is_present: Bool) -> ignorable Bo
 pub fn Graph.try_fill(edit self, g: Id, h: Id) -> Bool {
   claim identical(@encoding.groups, old @encoding.groups)
   claim if (old self).has_shortest_forms() { @has_shortest_forms() }
+  claim if (old self).is_within_edge_count() { @is_within_edge_count() }
 
   if @tally.get(g, h) > 0 { return false }
   edges = @encoding.groups.possible_edges(g, h)
@@ -152,6 +159,7 @@ pub fn Graph.merge(edit self, kept: Id, gone: Id) {
   claim @encoding.node_count() == (old @encoding).node_count()
   claim @encoding.has_same_edges(old @encoding)
   claim if (old self).has_shortest_forms() { @has_shortest_forms() }
+  claim if (old self).is_within_edge_count() { @is_within_edge_count() }
 
   @link_as_merged(kept, gone)
   @encoding.merge(kept, gone)
