@@ -146,8 +146,18 @@ pub fn Encoding.merge(edit self, kept: Id, gone: Id) {
   // Once the two groups have the same links, it makes no difference which of them a node is in.
   @set_link(kept, gone, @links.has(kept, kept))
   @copy_links(kept, gone)
+  spec aligned = self
   @links.remove_all(gone)
   @groups.merge(kept, gone)
+
+  // The links still cover the same pairs of nodes, so the exceptions still mean the same.
+  prove every x: Id {
+    every y: Id {
+      max(x, y) >= @node_count() or @is_covered(x, y) == aligned.is_covered(x, y)
+    }
+  }
+
+  prove @has_same_edges(aligned)
 }
 
 // Links `target` to just the groups that `source` is linked to.
@@ -166,7 +176,6 @@ fn Encoding.copy_links(edit self, source: Id, target: Id) {
 
   linked = @links.rows[source].keys() + @links.rows[target].keys()
   for at, group in linked {
-    // Each pass rewrites one pair, and keeps its edges.
     invariant identical(@groups, old @groups) and @has_same_edges(old self)
     invariant every g: Id { @links.has(source, g) == (old @links).has(source, g) }
     invariant every g: Id {
