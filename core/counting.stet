@@ -21,18 +21,12 @@ pub proof fn arcs_of_same_edges(before: Encoding, after: Encoding, left: [Id], r
   }
 
   claim arcs(after, left, right) == arcs(before, left, right)
-
-  prove every a in left { degree(after, a, right) == degree(before, a, right) }
 }
 
 pub proof fn arcs_of_joined(graph: Encoding, first: [Id], second: [Id], other: [Id]) {
   claim arcs(graph, first + second, other) == arcs(graph, first, other) + arcs(graph, second, other)
   claim arcs(graph, other, first + second) == arcs(graph, other, first) + arcs(graph, other, second)
   claim arcs(graph, [], other) == 0 and arcs(graph, other, []) == 0
-
-  prove every a in other {
-    degree(graph, a, first + second) == degree(graph, a, first) + degree(graph, a, second)
-  }
 }
 
 pub spec fn is_toggled(before: Encoding, after: Encoding, a: Id, b: Id) -> Bool {
@@ -96,14 +90,5 @@ pub proof fn arcs_of_full(graph: Encoding, left: [Id], right: [Id], is_inside: B
 
   claim arcs(graph, left, right) == left.size * (right.size - Int(is_inside))
 
-  prove every a in left { degree(graph, a, right) == right.size - Int(is_inside) } by {
-    degree_of_full(graph, a, right)
-  }
-}
-
-proof fn degree_of_full(graph: Encoding, a: Id, right: [Id]) {
-  require right.all_distinct(id => id), every b in right { graph.has_edge(a, b) == (a != b) }
-  claim degree(graph, a, right) == right.size - Int(right.has(a))
-
-  if right.size > 0 { degree_of_full(graph, a, right[..right.size - 1]) }
+  prove every a in left { degree(graph, a, right) == right.size - Int(is_inside) }
 }

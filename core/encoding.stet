@@ -156,8 +156,6 @@ pub fn Encoding.merge(edit self, kept: Id, gone: Id) {
       max(x, y) >= @node_count() or @is_covered(x, y) == aligned.is_covered(x, y)
     }
   }
-
-  prove @has_same_edges(aligned)
 }
 
 // Links `target` to just the groups that `source` is linked to.
@@ -176,7 +174,6 @@ fn Encoding.copy_links(edit self, source: Id, target: Id) {
 
   linked = @links.rows[source].keys() + @links.rows[target].keys()
   for at, group in linked {
-    invariant identical(@groups, old @groups) and @has_same_edges(old self)
     invariant every g: Id { @links.has(source, g) == (old @links).has(source, g) }
     invariant every g: Id {
       linked[at..].has(g) or @links.has(target, g) == @links.has(source, g)

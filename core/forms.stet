@@ -64,15 +64,11 @@ proof fn new_node_keeps_counts(before: Graph, after: Graph, node: Id) {
 
   claim after.has_true_counts(), every g: Id { after.tally.count(node, g) == 0 }
 
-  prove every g: Id { before.tally.count(node, g) == 0 } by {
-    prove before.has_true_count(node, g)
-    arcs_of_no_edges(before.encoding, before.members(node), before.members(g))
-  }
+  prove every g: Id { before.tally.count(node, g) == 0 }
 
   prove every g: Id {
     every h: Id { after.has_true_count(g, h) }
   } by {
-    prove before.has_true_count(g, h)
     arcs_of_same_edges(before.encoding, after.encoding, after.members(g), after.members(h))
     arcs_of_no_edges(before.encoding, after.members(g), after.members(h))
   }
@@ -102,7 +98,6 @@ proof fn edit_keeps_counts(before: Graph, after: Graph, a: Id, b: Id) {
   prove every g: Id {
     every h: Id { after.has_true_count(g, h) }
   } by {
-    prove before.has_true_count(g, h)
     arcs_of_toggled(before.encoding, after.encoding, a, b, after.members(g), after.members(h))
   }
 }
