@@ -115,6 +115,10 @@ pub fn Summary.expand(self) -> List<(Node, Node)> {
     }
   }
 
+  // No edge is repeated, and with its nodes in this order, none is there in both directions.
+  claim result.all_distinct(edge => edge)
+  claim every (a, b) in result { @is_added_before(a, b) }
+
   @named_pairs(@graph.encoding.edges())
 }
 
@@ -219,4 +223,8 @@ pub spec fn Summary.differs_only_at(self, other: Summary<Node>, a: Node, b: Node
       (x == a and y == b) or (x == b and y == a) or @has_edge(x, y) == other.has_edge(x, y)
     }
   }
+}
+
+pub spec fn Summary.is_added_before(self, a: Node, b: Node) -> Bool {
+  @names.position(a) is some(first) and @names.position(b) is some(second) and first < second
 }

@@ -57,6 +57,8 @@ pub fn Encoding.edges(self) -> List<(Id, Id)> {
     every y: Id { result.has((x, y)) == (x < y and @has_edge(x, y)) }
   }
 
+  claim result.all_distinct(edge => edge)
+
   var edges = List<(Id, Id)>()
   for at in 0..@node_count() {
     invariant every x: Id {
