@@ -74,14 +74,24 @@ pub fn Summary.of(edges: [(Node, Node)], search: Search = Search {}) -> Summary<
   claim fails == edges.any(((a, b)) => a == b)
   claim if succeeds {
     every a: Node {
-      every b: Node {
-        result.has_edge(a, b) == (edges.has((a, b)) or edges.has((b, a)))
-      }
+      every b: Node { result.has_edge(a, b) == has_pair(edges, a, b) }
     }
   }
 
+  claim if succeeds {
+    every node: Node { result.has_node(node) == is_in_any(edges, node) }
+  }
+
   var summary = Summary<Node>.new()
-  for (a, b) in edges { summary.add_edge(a, b) }
+  for at, (a, b) in edges {
+    invariant every node: Node { summary.has_node(node) == is_in_any(edges[..at], node) }
+    invariant every x: Node {
+      every y: Node { summary.has_edge(x, y) == has_pair(edges[..at], x, y) }
+    }
+
+    summary.add_edge(a, b)
+  }
+
   summary.merge_similar(search)
   summary
 }
@@ -89,7 +99,12 @@ pub fn Summary.of(edges: [(Node, Node)], search: Search = Search {}) -> Summary<
 pub fn Summary.has_node(self, node: Node) -> Bool { @names.has(node) }
 
 // Returns every node, in the order in which they were added.
-pub fn Summary.nodes(self) -> List<Node> { @names.keys() }
+pub fn Summary.nodes(self) -> List<Node> {
+  claim every node: Node { result.has(node) == @has_node(node) }
+  claim result.all_distinct(node => node)
+
+  @names.keys()
+}
 
 pub fn Summary.has_edge(self, a: Node, b: Node) -> Bool {
   @id_of(a) is some(x) and @id_of(b) is some(y) and @graph.encoding.has_edge(x, y)
@@ -110,9 +125,7 @@ pub fn Summary.neighbors(self, node: Node) -> List<Node>? {
 // Returns each edge of the current graph once, with the node that was added earlier first.
 pub fn Summary.expand(self) -> List<(Node, Node)> {
   claim every a: Node {
-    every b: Node {
-      (result.has((a, b)) or result.has((b, a))) == @has_edge(a, b)
-    }
+    every b: Node { has_pair(result, a, b) == @has_edge(a, b) }
   }
 
   // No edge is repeated, and with its nodes in this order, none is there in both directions.
@@ -133,13 +146,21 @@ pub fn Summary.saving(self) -> Saving {
 
 // Returns the members of a node's group, itself included, or none if the graph has no such node.
 pub fn Summary.group_of(self, node: Node) -> List<Node>? {
+  claim (result is not none) == @has_node(node)
+  claim if result is some(members) {
+    every other: Node { members.has(other) == @are_together(node, other) }
+  }
+
+  claim if result is some(members) { members.has(node) and members.all_distinct(other => other) }
+
   @names_of(@graph.encoding.groups.members[@graph.group_of(try @id_of(node))])
 }
 
 // Adds a node with no edges, in a group of its own. Returns false if it was already there.
 pub fn Summary.add_node(edit self, node: Node) -> ignorable Bool {
   claim result == not (old self).has_node(node) and @has_node(node)
-  claim @has_same_edges(old self)
+  claim @has_same_edges(old self) and @keeps_groups_of(old self)
+  claim @nodes() == with_node((old self).nodes(), node)
 
   is_new = @names.add(node)
   if is_new { _ = @graph.add_node() }
@@ -155,6 +176,15 @@ pub fn Summary.add_edge(edit self, a: Node, b: Node) -> ignorable Bool fails Sel
     @has_edge(a, b) and @has_edge(b, a) and @differs_only_at(old self, a, b)
   }
 
+  claim if succeeds { @nodes() == with_node(with_node((old self).nodes(), a), b) }
+  claim if succeeds {
+    every node: Node {
+      @has_node(node) == ((old self).has_node(node) or node == a or node == b)
+    }
+  }
+
+  claim @keeps_groups_of(old self)
+
   if a == b { fail SelfLoop {} }
   x = @ensure_id(a)
   y = @ensure_id(b)
@@ -165,6 +195,8 @@ pub fn Summary.add_edge(edit self, a: Node, b: Node) -> ignorable Bool fails Sel
 pub fn Summary.remove_edge(edit self, a: Node, b: Node) -> ignorable Bool {
   claim result == (old self).has_edge(a, b)
   claim not @has_edge(a, b) and not @has_edge(b, a) and @differs_only_at(old self, a, b)
+  claim @nodes() == (old self).nodes() and @keeps_groups_of(old self)
+  claim if not result { identical(self, old self) }
 
   x = @id_of(a) else return false
   y = @id_of(b) else return false
@@ -173,7 +205,8 @@ pub fn Summary.remove_edge(edit self, a: Node, b: Node) -> ignorable Bool {
 
 // Merges the groups of two nodes if that lowers the number of entries, and returns whether it did.
 pub fn Summary.try_merge(edit self, a: Node, b: Node) -> Bool {
-  claim @has_same_edges(old self)
+  claim @has_same_edges(old self) and @nodes() == (old self).nodes()
+  claim if result { @has_joined(old self, a, b) }
   claim if result { @saving().entries() < (old self).saving().entries() }
   claim if not result { identical(self, old self) }
 
@@ -186,6 +219,10 @@ pub fn Summary.try_merge(edit self, a: Node, b: Node) -> Bool {
 // never regroup nodes by themselves, so call this after a batch of them.
 pub fn Summary.merge_similar(edit self, search: Search = Search {}) {
   claim @has_same_edges(old self) and @nodes() == (old self).nodes()
+  claim every x: Node {
+    every y: Node { @are_together(x, y) or not (old self).are_together(x, y) }
+  }
+
   claim @saving().entries() <= (old self).saving().entries()
 
   var rng = random.new(search.seed)
@@ -227,4 +264,44 @@ pub spec fn Summary.differs_only_at(self, other: Summary<Node>, a: Node, b: Node
 
 pub spec fn Summary.is_added_before(self, a: Node, b: Node) -> Bool {
   @names.position(a) is some(first) and @names.position(b) is some(second) and first < second
+}
+
+// Whether two nodes are in the same group.
+pub spec fn Summary.are_together(self, a: Node, b: Node) -> Bool {
+  @id_of(a) is some(x) and @id_of(b) is some(y) and @graph.encoding.groups.are_together(x, y)
+}
+
+// Whether each group of `before` is as it was, and each node that's been added since is alone.
+pub spec fn Summary.keeps_groups_of(self, before: Summary<Node>) -> Bool {
+  every x: Node {
+    every y: Node {
+      @are_together(x, y) == (before.are_together(x, y) or (x == y and @has_node(x)))
+    }
+  }
+}
+
+// Whether these are the groups of `before`, with those of a and b made into one.
+pub spec fn Summary.has_joined(self, before: Summary<Node>, a: Node, b: Node) -> Bool {
+  every x: Node {
+    every y: Node {
+      @are_together(x, y)
+        == (before.are_together(x, y)
+          or (before.are_together(x, a) and before.are_together(y, b))
+          or (before.are_together(x, b) and before.are_together(y, a)))
+    }
+  }
+}
+
+// The list with this node at its end, unless it already has it.
+pub spec fn with_node<Node: Exact + Equal>(nodes: [Node], node: Node) -> [Node] {
+  if nodes.has(node) { nodes } else { nodes + [node] }
+}
+
+// Whether the list has this pair, in either direction.
+pub spec fn has_pair<T: Exact + Equal>(pairs: [(T, T)], a: T, b: T) -> Bool {
+  pairs.has((a, b)) or pairs.has((b, a))
+}
+
+pub spec fn is_in_any<Node: Exact + Equal>(pairs: [(Node, Node)], node: Node) -> Bool {
+  any (a, b) in pairs { node == a or node == b }
 }

@@ -50,6 +50,34 @@ type Step = add(Small, Small) | remove(Small, Small) | merge(Small, Small)
 
 fn ordered(a: Int, b: Int) -> (Int, Int) { (min(a, b), max(a, b)) }
 
+test "an edit keeps every node and group, and a merge joins just two groups" (steps: List<Step>) {
+  // Nodes are in one group if they have the same label. The square gives merges something to
+  // save.
+  var summary = Summary.of([(0, 2), (0, 3), (1, 2), (1, 3)], Search { rounds: 0, candidates: 0 })
+  var labels = Map.of([0, 2, 3, 1], node => (node, node))
+  for step in steps {
+    match step {
+      :add(a, b) => if a != b {
+        summary.add_edge(a, b)
+        for node in [a, b] { _ = labels.get_or_insert(node, node) }
+      }
+      :remove(a, b) => summary.remove_edge(a, b)
+      :merge(a, b) => if summary.try_merge(a, b) {
+        (kept, gone) = (labels[a], labels[b])
+        for _, edit label in labels {
+          if label == gone { label = kept }
+        }
+      }
+    }
+
+    expect summary.nodes() == labels.keys()
+    for node, label in labels {
+      members = labels.keys().filter(other => labels[other] == label)
+      expect summary.group_of(node)?.sorted() == members.sorted()
+    }
+  }
+}
+
 test "a summary behaves like a set of edges" (steps: List<Step>) {
   var summary = Summary<Int>.new(), edges = Set<(Int, Int)>()
   for step in steps {

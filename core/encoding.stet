@@ -136,7 +136,7 @@ pub fn Encoding.set_link(edit self, g: Id, h: Id, is_linked: Bool) {
 // Moves the members of `gone` into `kept`, whose links then cover them too.
 pub fn Encoding.merge(edit self, kept: Id, gone: Id) {
   require kept != gone, kept < @node_count(), gone < @node_count()
-  claim @groups.has_merged(old @groups, kept, gone)
+  claim @groups.has_merged(old @groups, kept, gone) and @groups.has_joined(old @groups, kept, gone)
   claim every g: Id {
     every h: Id {
       @links.has(g, h) == (g != gone and h != gone and (old @links).has(g, h))

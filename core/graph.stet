@@ -21,6 +21,8 @@ pub fn Graph.new() -> Graph {
 }
 
 pub fn Graph.add_node(edit self) -> Id {
+  claim @encoding.groups.group_of == old @encoding.groups.group_of + [result]
+  claim result == (old @encoding).node_count()
   claim if (old self).has_shortest_forms() { @has_shortest_forms() }
   claim if (old self).is_within_edge_count() { @is_within_edge_count() }
 
@@ -53,10 +55,12 @@ pub spec fn Graph.is_within_edge_count(self) -> Bool {
   @encoding.links.size + @encoding.exceptions.size <= @edge_count
 }
 
-// Whether this has the same nodes and edges as `before`, in no more entries.
+// Whether this has the same nodes and edges as `before`, in no more entries, and has split
+// none of its groups.
 pub spec fn Graph.is_regrouping_of(self, before: Graph) -> Bool {
   @encoding.node_count() == before.encoding.node_count()
     and @encoding.has_same_edges(before.encoding)
+    and @encoding.groups.splits_no_group_of(before.encoding.groups)
     and @edge_count == before.edge_count
     and @encoding.entry_count() <= before.encoding.entry_count()
     and (@has_shortest_forms() or not before.has_shortest_forms())
@@ -66,6 +70,7 @@ pub spec fn Graph.is_regrouping_of(self, before: Graph) -> Bool {
 pub fn Graph.set_edge(edit self, a: Id, b: Id, is_present: Bool) -> ignorable Bool {
   require a != b
   claim result == ((old @encoding).has_edge(a, b) != is_present)
+  claim if not result { identical(self, old self) }
   claim identical(@encoding.groups, old @encoding.groups)
   claim if (old self).has_shortest_forms() { @has_shortest_forms() }
   claim if (old self).is_within_edge_count() { @is_within_edge_count() }
@@ -114,6 +119,7 @@ pub fn Graph.try_merge(edit self, g: Id, h: Id) -> ignorable Bool {
   require g != h
   claim @is_regrouping_of(old self)
   claim if result { @encoding.entry_count() < (old @encoding).entry_count() }
+  claim if result { @encoding.groups.has_joined(old @encoding.groups, g, h) }
   claim if not result { identical(self, old self) }
 
   saving = @merge_saving(g, h) else return false
@@ -156,7 +162,7 @@ fn Graph.saving_toward(self, g: Id, h: Id, other: Id) -> Int {
 // Moves `gone` into `kept`, whatever that costs.
 pub fn Graph.merge(edit self, kept: Id, gone: Id) {
   require kept != gone, kept < @encoding.node_count(), gone < @encoding.node_count()
-  claim @encoding.node_count() == (old @encoding).node_count()
+  claim @encoding.groups.has_joined(old @encoding.groups, kept, gone)
   claim @encoding.has_same_edges(old @encoding)
   claim if (old self).has_shortest_forms() { @has_shortest_forms() }
   claim if (old self).is_within_edge_count() { @is_within_edge_count() }

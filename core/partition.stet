@@ -1,6 +1,6 @@
 // Which nodes are in which group.
 
-import ./pairs { Id }
+import ./pairs { Id, is_same_pair }
 
 // Each node starts alone, in a group with the node's own id. A group that's merged into another is
 // left empty, so ids never shift.
@@ -19,6 +19,26 @@ pub type Partition { pub readonly group_of: List<Id>, pub readonly members: List
   claim every nodes in @members { nodes.all_distinct(node => node) }
 
 pub fn Partition.new() -> Partition { Partition { group_of: [], members: [] } }
+
+pub spec fn Partition.are_together(self, a: Id, b: Id) -> Bool {
+  max(a, b) < @group_of.size and @group_of[a] == @group_of[b]
+}
+
+// Whether all the nodes that were together in `before` still are.
+pub spec fn Partition.splits_no_group_of(self, before: Partition) -> Bool {
+  every a: Id {
+    every b: Id { @are_together(a, b) or not before.are_together(a, b) }
+  }
+}
+
+// Whether these are the groups of `before`, with g and h made into one.
+pub spec fn Partition.has_joined(self, before: Partition, g: Id, h: Id) -> Bool {
+  @group_of.size == before.group_of.size and every a, a_group in before.group_of {
+    every b, b_group in before.group_of {
+      (@group_of[a] == @group_of[b]) == (a_group == b_group or is_same_pair(a_group, b_group, g, h))
+    }
+  }
+}
 
 pub fn Partition.add_node(edit self) -> Id {
   claim result == old @group_of.size and @group_of == old @group_of + [result]
