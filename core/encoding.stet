@@ -5,6 +5,7 @@
 
 import ./pairs { Id, Pairs, is_same_pair }
 import ./partition { Partition }
+import ./sums { pair_sum, pair_sum_same, size_of_listing }
 
 // An exception is a missing edge if its nodes' groups are linked, and otherwise a listed edge.
 pub type Encoding {
@@ -39,6 +40,12 @@ pub spec fn Encoding.has_same_edges(self, other: Encoding) -> Bool {
   }
 }
 
+// The number of pairs of nodes that have an edge.
+pub spec fn Encoding.true_edge_count(self) -> Int {
+  opaque
+  pair_sum(@node_count(), (a, b) => Int(@has_edge(a, b)))
+}
+
 pub fn Encoding.neighbors(self, node: Id) -> List<Id> {
   require node < @node_count()
   claim every other: Id { result.has(other) == @has_edge(node, other) }
@@ -57,7 +64,7 @@ pub fn Encoding.edges(self) -> List<(Id, Id)> {
     every y: Id { result.has((x, y)) == (x < y and @has_edge(x, y)) }
   }
 
-  claim result.all_distinct(edge => edge)
+  claim result.all_distinct(edge => edge) and result.size == @true_edge_count()
 
   var edges = List<(Id, Id)>()
   for at in 0..@node_count() {
@@ -69,6 +76,7 @@ pub fn Encoding.edges(self) -> List<(Id, Id)> {
     edges.append(@neighbors(a).filter(b => a < b).map(b => (a, b)))
   }
 
+  proof listing_has_edge_count(self, edges)
   edges
 }
 
@@ -190,4 +198,18 @@ pub fn Encoding.shrink_to_fit(edit self) {
 
   @links.shrink_to_fit()
   @exceptions.shrink_to_fit()
+}
+
+proof fn listing_has_edge_count(graph: Encoding, edges: [(Id, Id)]) {
+  require edges.all_distinct(edge => edge)
+  require every x: Id {
+    every y: Id { edges.has((x, y)) == (x < y and graph.has_edge(x, y)) }
+  }
+
+  claim edges.size == graph.true_edge_count()
+
+  count = graph.node_count()
+  prove every edge in edges { edges.has((edge.0, edge.1)) }
+  size_of_listing(count, edges)
+  pair_sum_same(count, (a, b) => Int(edges.has((a, b))), count, (a, b) => Int(graph.has_edge(a, b)))
 }

@@ -1,5 +1,7 @@
 // A set of unordered pairs of ids, which can list the partners of any id.
 
+import ./sums { pair_sum, pair_sum_changed, pair_sum_same }
+
 // Nodes and groups are numbered from 0. A Map holds fewer than 2^32 keys, so every node fits.
 pub type Id = u32
 
@@ -8,6 +10,12 @@ pub type Pairs { pub readonly rows: List<Set<Id>>, pub readonly size: Int }
   claim every a: Id {
     every b: Id { is_in_row(@rows, a, b) == is_in_row(@rows, b, a) }
   }
+  claim @size == count_in(@rows)
+
+spec fn count_in(rows: [Set<Id>]) -> Int {
+  opaque
+  pair_sum(rows.size, (a, b) => Int(is_in_row(rows, a, b)))
+}
 
 spec fn is_in_row(rows: [Set<Id>], a: Id, b: Id) -> Bool { a < rows.size and rows[a].has(b) }
 
@@ -45,6 +53,7 @@ pub fn Pairs.add_id(edit self) {
   }
 
   @rows.push(Set())
+  proof same_rows_keep_count(old @rows, @rows)
 }
 
 // Adds the pair if it's absent, and removes it if it's present.
@@ -66,6 +75,8 @@ pub fn Pairs.toggle(edit self, a: Id, b: Id) {
     @rows[b].add(a)
     @size += 1
   }
+
+  proof toggle_changes_count(old @rows, @rows, a, b)
 }
 
 // Toggles every pair that has one id from each list.
@@ -136,4 +147,45 @@ pub fn Pairs.shrink_to_fit(edit self) {
   }
 
   for edit row in @rows { row.shrink_to_fit() }
+  proof same_rows_keep_count(old @rows, @rows)
+}
+
+proof fn same_rows_keep_count(before: [Set<Id>], after: [Set<Id>]) {
+  require before.size <= after.size
+  require every a: Id {
+    every b: Id {
+      is_in_row(after, a, b) == is_in_row(before, a, b)
+        and is_in_row(before, a, b) == is_in_row(before, b, a)
+    }
+  }
+
+  claim count_in(after) == count_in(before)
+
+  pair_sum_same(
+    before.size,
+    (a, b) => Int(is_in_row(before, a, b)),
+    after.size,
+    (a, b) => Int(is_in_row(after, a, b)),
+  )
+}
+
+proof fn toggle_changes_count(before: [Set<Id>], after: [Set<Id>], x: Id, y: Id) {
+  require max(x, y) < before.size == after.size, is_in_row(before, x, y) == is_in_row(before, y, x)
+  require every a: Id {
+    every b: Id {
+      is_in_row(after, a, b) == (is_in_row(before, a, b) != is_same_pair(a, b, x, y))
+    }
+  }
+
+  spec change = if is_in_row(after, x, y) { 1 } else { -1 }
+  claim count_in(after) == count_in(before) + change
+
+  pair_sum_changed(
+    before.size,
+    (a, b) => Int(is_in_row(before, a, b)),
+    (a, b) => Int(is_in_row(after, a, b)),
+    x,
+    y,
+    change,
+  )
 }
