@@ -128,6 +128,8 @@ pub fn Summary.expand(self) -> List<(Node, Node)> {
     every b: Node { has_pair(result, a, b) == @has_edge(a, b) }
   }
 
+  claim result.size == @saving().edges
+
   // No edge is repeated, and with its nodes in this order, none is there in both directions.
   claim result.all_distinct(edge => edge)
   claim every (a, b) in result { @is_added_before(a, b) }

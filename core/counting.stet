@@ -3,6 +3,7 @@
 
 import ./encoding { Encoding }
 import ./pairs { Id, is_same_pair }
+import ./sums { cross_sum }
 
 // The number of ways to follow an edge from `left` to `right`. An edge inside one list counts
 // twice.
@@ -91,4 +92,12 @@ pub proof fn arcs_of_full(graph: Encoding, left: [Id], right: [Id], is_inside: B
   claim arcs(graph, left, right) == left.size * (right.size - Int(is_inside))
 
   prove every a in left { degree(graph, a, right) == right.size - Int(is_inside) }
+}
+
+pub proof fn arcs_as_sum(graph: Encoding, left: [Id], right: [Id]) {
+  claim arcs(graph, left, right) == cross_sum(left, right, (a, b) => Int(graph.has_edge(a, b)))
+
+  prove every a in left {
+    degree(graph, a, right) == right.sum(b => Int(graph.has_edge(a, b)))
+  }
 }

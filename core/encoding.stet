@@ -213,3 +213,15 @@ proof fn listing_has_edge_count(graph: Encoding, edges: [(Id, Id)]) {
   size_of_listing(count, edges)
   pair_sum_same(count, (a, b) => Int(edges.has((a, b))), count, (a, b) => Int(graph.has_edge(a, b)))
 }
+
+pub proof fn same_edges_keep_count(before: Encoding, after: Encoding) {
+  require after.has_same_edges(before), before.node_count() <= after.node_count()
+  claim after.true_edge_count() == before.true_edge_count()
+
+  pair_sum_same(
+    before.node_count(),
+    (a, b) => Int(before.has_edge(a, b)),
+    after.node_count(),
+    (a, b) => Int(after.has_edge(a, b)),
+  )
+}

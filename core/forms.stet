@@ -21,9 +21,7 @@ spec fn is_link_shorter(edges: Int, room: Int) -> Bool { 1 + (room - edges) < ed
 
 spec fn Graph.has_pair(self, g: Id, h: Id) -> Bool { max(g, h) < @encoding.node_count() }
 
-spec fn Graph.members(self, group: Id) -> [Id] {
-  if group < @encoding.node_count() { @encoding.groups.members[group] } else { [] }
-}
+spec fn Graph.members(self, group: Id) -> [Id] { @encoding.groups.members_of(group) }
 
 // The number of pairs of different nodes, with one from each group.
 spec fn Graph.room(self, g: Id, h: Id) -> Int {
@@ -32,6 +30,10 @@ spec fn Graph.room(self, g: Id, h: Id) -> Int {
 }
 
 spec fn Graph.has_true_counts(self) -> Bool {
+  @has_true_tally() and @edge_count == @encoding.true_edge_count()
+}
+
+spec fn Graph.has_true_tally(self) -> Bool {
   every g: Id {
     every h: Id { @has_true_count(g, h) }
   }
@@ -45,9 +47,10 @@ spec fn Graph.has_true_count(self, g: Id, h: Id) -> Bool {
 proof fn rewriting_keeps_counts(before: Graph, after: Graph) {
   require before.has_true_counts(), after.encoding.has_same_edges(before.encoding)
   require identical(after.encoding.groups, before.encoding.groups)
-  require after.tally.has_same_counts(before.tally)
+  require after.tally.has_same_counts(before.tally), after.edge_count == before.edge_count
   claim after.has_true_counts()
 
+  same_edges_keep_count(before.encoding, after.encoding)
   prove every g: Id {
     every h: Id { after.has_true_count(g, h) }
   } by {
@@ -62,8 +65,10 @@ proof fn new_node_keeps_counts(before: Graph, after: Graph, node: Id) {
     after.members(g) == if g == node { [node] } else { before.members(g) }
   }
 
+  require after.encoding.node_count() == node + 1, after.edge_count == before.edge_count
   claim after.has_true_counts(), every g: Id { after.tally.count(node, g) == 0 }
 
+  same_edges_keep_count(before.encoding, after.encoding)
   prove every g: Id { before.tally.count(node, g) == 0 }
 
   prove every g: Id {
@@ -75,12 +80,14 @@ proof fn new_node_keeps_counts(before: Graph, after: Graph, node: Id) {
 }
 
 spec fn Graph.has_counted(self, before: Graph, g: Id, h: Id, change: Int) -> Bool {
-  identical(@encoding.groups, before.encoding.groups) and every x: Id {
-    every y: Id {
-      @tally.count(x, y)
-        == before.tally.count(x, y) + if is_same_pair(x, y, g, h) { change } else { 0 }
+  identical(@encoding.groups, before.encoding.groups)
+    and @edge_count == before.edge_count + change
+    and every x: Id {
+      every y: Id {
+        @tally.count(x, y)
+          == before.tally.count(x, y) + if is_same_pair(x, y, g, h) { change } else { 0 }
+      }
     }
-  }
 }
 
 proof fn edit_keeps_counts(before: Graph, after: Graph, a: Id, b: Id) {
@@ -100,10 +107,18 @@ proof fn edit_keeps_counts(before: Graph, after: Graph, a: Id, b: Id) {
   } by {
     arcs_of_toggled(before.encoding, after.encoding, a, b, after.members(g), after.members(h))
   }
+
+  total_follows_tally(
+    before,
+    after,
+    before.group_of(a),
+    before.group_of(b),
+    if after.encoding.has_edge(a, b) { 1 } else { -1 },
+  )
 }
 
 proof fn fill_keeps_counts(before: Graph, after: Graph, g: Id, h: Id) {
-  require before.has_true_counts(), before.tally.count(g, h) <= 0
+  require before.has_true_counts(), before.has_pair(g, h), before.tally.count(g, h) <= 0
   require after.has_counted(before, g, h, before.room(g, h))
   require after.encoding.has_toggled_block(before.encoding, g, h)
   claim after.has_true_counts()
@@ -121,6 +136,8 @@ proof fn fill_keeps_counts(before: Graph, after: Graph, g: Id, h: Id) {
       arcs_of_same_edges(before.encoding, after.encoding, left, right)
     }
   }
+
+  total_follows_tally(before, after, g, h, before.room(g, h))
 }
 
 spec fn Graph.has_merged(self, before: Graph, kept: Id, gone: Id) -> Bool {
@@ -133,9 +150,11 @@ spec fn Graph.has_merged(self, before: Graph, kept: Id, gone: Id) -> Bool {
 
 proof fn merge_keeps_counts(before: Graph, after: Graph, kept: Id, gone: Id) {
   require before.has_true_counts(), after.encoding.has_same_edges(before.encoding)
-  require after.has_merged(before, kept, gone)
+  require after.has_merged(before, kept, gone), after.edge_count == before.edge_count
+  require after.encoding.node_count() == before.encoding.node_count()
   claim after.has_true_counts()
 
+  same_edges_keep_count(before.encoding, after.encoding)
   prove every g: Id {
     every h: Id { after.has_true_count(g, h) }
   } by {

@@ -1,15 +1,17 @@
 // A summarized graph of numbered nodes. It keeps each pair of groups in its shorter form, and
 // merges groups only if that saves entries.
 
-part forms
+part forms, totals
 
 import ./cost { Block }
 import ./counting {
   arcs, arcs_of_same_edges, arcs_of_no_edges, arcs_of_full, arcs_of_joined, arcs_of_toggled,
-  is_toggled,
+  arcs_as_sum, is_toggled,
 }
-import ./encoding { Encoding }
+import ./encoding { Encoding, same_edges_keep_count }
+import ./grouping { pair_sum_by_groups }
 import ./pairs { Id, is_same_pair }
+import ./sums { cross_sum, ids, pair_sum, pair_sum_changed }
 import ./tally { Tally }
 
 pub type Graph { pub readonly encoding: Encoding, tally: Tally, pub readonly edge_count: Int }

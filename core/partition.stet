@@ -20,6 +20,14 @@ pub type Partition { pub readonly group_of: List<Id>, pub readonly members: List
 
 pub fn Partition.new() -> Partition { Partition { group_of: [], members: [] } }
 
+pub spec fn Partition.members_of(self, group: Id) -> [Id] {
+  if group < @members.size { @members[group] } else { [] }
+}
+
+pub spec fn Partition.is_in(self, node: Id, group: Id) -> Bool {
+  node < @group_of.size and @group_of[node] == group
+}
+
 pub spec fn Partition.are_together(self, a: Id, b: Id) -> Bool {
   max(a, b) < @group_of.size and @group_of[a] == @group_of[b]
 }

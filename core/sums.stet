@@ -120,3 +120,83 @@ pub proof fn size_of_listing(count: Int, pairs: [(Id, Id)]) {
     )
   }
 }
+
+// A sum can leave out the ids whose terms are 0.
+pub proof fn sum_of_subset(count: Int, subset: [Id], f: fn(Id) -> Int) {
+  require subset.all_distinct(id => id), every id in subset { id < count }
+  require every id in ids(count) { subset.has(id) or f(id) == 0 }
+  claim ids(count).sum(f) == subset.sum(f)
+
+  sum_of_listed(count, subset, f)
+  sum_same(ids(count), f, id => if subset.has(id) { f(id) } else { 0 })
+}
+
+proof fn sum_of_listed(count: Int, listed: [Id], f: fn(Id) -> Int) {
+  require listed.all_distinct(id => id), every id in listed { id < count }
+  claim listed.sum(f) == ids(count).sum(id => if listed.has(id) { f(id) } else { 0 })
+
+  if listed.last() is some(last) {
+    rest = listed[..listed.size - 1]
+    sum_of_listed(count, rest, f)
+    sum_differs_at(
+      ids(count),
+      last,
+      id => if rest.has(id) { f(id) } else { 0 },
+      id => if listed.has(id) { f(id) } else { 0 },
+    )
+  }
+}
+
+// Adds up `f` over every way to choose one id from each list.
+pub spec fn cross_sum(left: [Id], right: [Id], f: fn(Id, Id) -> Int) -> Int {
+  opaque
+  left.sum(a => right.sum(b => f(a, b)))
+}
+
+// Taking each pair in both directions doubles a sum, if an id's pair with itself is doubled too.
+pub proof fn pair_sum_doubled(count: Int, f: fn(Id, Id) -> Int, directed: fn(Id, Id) -> Int) {
+  spec all = ids(count)
+
+  require every a in all {
+    every b in all {
+      f(a, b) == f(b, a) and directed(a, b) == if a == b { 2 * f(a, b) } else { f(a, b) }
+    }
+  }
+
+  claim cross_sum(all, all, directed) == 2 * pair_sum(count, f)
+
+  sum_by_rows_or_columns(
+    all,
+    all,
+    (a, b) => if a <= b { f(a, b) } else { 0 },
+    a => row_sum(count, a, f),
+    b => column_sum(count, b, f),
+  )
+  prove every a in all {
+    all.sum(b => directed(a, b)) == row_sum(count, a, f) + column_sum(count, a, f)
+  } by {
+    sum_of_both(
+      all,
+      b => if a <= b { f(a, b) } else { 0 },
+      b => if b <= a { f(b, a) } else { 0 },
+      b => directed(a, b),
+    )
+  }
+
+  sum_of_both(
+    all,
+    a => row_sum(count, a, f),
+    a => column_sum(count, a, f),
+    a => all.sum(b => directed(a, b)),
+  )
+}
+
+spec fn column_sum(count: Int, b: Id, f: fn(Id, Id) -> Int) -> Int {
+  opaque
+  ids(count).sum(a => if a <= b { f(a, b) } else { 0 })
+}
+
+pub proof fn sum_of_both(list: [Id], f: fn(Id) -> Int, g: fn(Id) -> Int, both: fn(Id) -> Int) {
+  require every id in list { both(id) == f(id) + g(id) }
+  claim list.sum(both) == list.sum(f) + list.sum(g)
+}
