@@ -9,7 +9,7 @@ part description, misfits
 import json { Json }
 import random
 
-import ./core/graph { Graph }
+import ./core/graph { Graph, entries_are_within_edges }
 import ./core/pairs { Id }
 import ./search/nearby { merge_nearby }
 import ./search/sketches { merge_by_sketches }
@@ -18,7 +18,6 @@ import ./search/sketches { merge_by_sketches }
 pub type Summary<Node: Key + Copy + Owned> { names: Set<Node>, graph: Graph }
   claim @names.size == @graph.encoding.node_count()
   claim @graph.has_shortest_forms()
-  claim @graph.is_within_edge_count()
 
 // How hard to look for merges. This affects only the time taken and the size of the summary.
 pub data Search {
@@ -138,6 +137,10 @@ pub fn Summary.expand(self) -> List<(Node, Node)> {
 }
 
 pub fn Summary.saving(self) -> Saving {
+  claim 0 <= result.links and 0 <= result.exceptions
+  claim result.links + result.exceptions <= result.edges
+
+  proof entries_are_within_edges(@graph)
   encoding = @graph.encoding
   Saving {
     edges: @graph.edge_count,

@@ -3,7 +3,7 @@
 
 import ./encoding { Encoding }
 import ./pairs { Id, is_same_pair }
-import ./sums { cross_sum }
+import ./sums { cross_sum, sum_of_both }
 
 // The number of ways to follow an edge from `left` to `right`. An edge inside one list counts
 // twice.
@@ -99,5 +99,43 @@ pub proof fn arcs_as_sum(graph: Encoding, left: [Id], right: [Id]) {
 
   prove every a in left {
     degree(graph, a, right) == right.sum(b => Int(graph.has_edge(a, b)))
+  }
+}
+
+// Under a link, the exceptions are the pairs that have no edge. Elsewhere they're the edges.
+pub proof fn exceptions_between(graph: Encoding, g: Id, h: Id) {
+  spec left = graph.groups.members_of(g)
+  spec right = graph.groups.members_of(h)
+  claim cross_sum(left, right, (a, b) => Int(graph.exceptions.has(a, b)))
+    == if graph.links.has(g, h) {
+      left.size * (right.size - Int(g == h)) - arcs(graph, left, right)
+    } else {
+      arcs(graph, left, right)
+    }
+
+  if graph.links.has(g, h) {
+    prove every a in left {
+      right.sum(b => Int(graph.exceptions.has(a, b))) + degree(graph, a, right)
+        == right.size - Int(g == h)
+    } by {
+      prove right.sum(b => Int(a != b)) == right.size - Int(g == h)
+      sum_of_both(
+        right,
+        b => Int(graph.exceptions.has(a, b)),
+        b => Int(graph.has_edge(a, b)),
+        b => Int(a != b),
+      )
+    }
+
+    sum_of_both(
+      left,
+      a => right.sum(b => Int(graph.exceptions.has(a, b))),
+      a => degree(graph, a, right),
+      _ => right.size - Int(g == h),
+    )
+  } else {
+    prove every a in left {
+      right.sum(b => Int(graph.exceptions.has(a, b))) == degree(graph, a, right)
+    }
   }
 }

@@ -6,12 +6,12 @@ part forms, totals
 import ./cost { Block }
 import ./counting {
   arcs, arcs_of_same_edges, arcs_of_no_edges, arcs_of_full, arcs_of_joined, arcs_of_toggled,
-  arcs_as_sum, is_toggled,
+  arcs_as_sum, exceptions_between, is_toggled,
 }
 import ./encoding { Encoding, same_edges_keep_count }
 import ./grouping { pair_sum_by_groups }
-import ./pairs { Id, is_same_pair }
-import ./sums { cross_sum, ids, pair_sum, pair_sum_changed }
+import ./pairs { Id, is_same_pair, size_is_count }
+import ./sums { cross_sum, ids, pair_sum, pair_sum_changed, pair_sum_le, pair_sum_of_both }
 import ./tally { Tally }
 
 pub type Graph { pub readonly encoding: Encoding, tally: Tally, pub readonly edge_count: Int }
@@ -26,7 +26,6 @@ pub fn Graph.add_node(edit self) -> Id {
   claim @encoding.groups.group_of == old @encoding.groups.group_of + [result]
   claim result == (old @encoding).node_count()
   claim if (old self).has_shortest_forms() { @has_shortest_forms() }
-  claim if (old self).is_within_edge_count() { @is_within_edge_count() }
 
   @tally.add_group()
   node = @encoding.add_node()
@@ -53,10 +52,6 @@ pub fn Graph.dense_partners(self, group: Id) -> List<Id> {
   })
 }
 
-pub spec fn Graph.is_within_edge_count(self) -> Bool {
-  @encoding.links.size + @encoding.exceptions.size <= @edge_count
-}
-
 // Whether this has the same nodes and edges as `before`, in no more entries, and has split
 // none of its groups.
 pub spec fn Graph.is_regrouping_of(self, before: Graph) -> Bool {
@@ -75,7 +70,6 @@ pub fn Graph.set_edge(edit self, a: Id, b: Id, is_present: Bool) -> ignorable Bo
   claim if not result { identical(self, old self) }
   claim identical(@encoding.groups, old @encoding.groups)
   claim if (old self).has_shortest_forms() { @has_shortest_forms() }
-  claim if (old self).is_within_edge_count() { @is_within_edge_count() }
   claim every x: Id {
     every y: Id {
       @encoding.has_edge(x, y)
@@ -94,7 +88,6 @@ pub fn Graph.set_edge(edit self, a: Id, b: Id, is_present: Bool) -> ignorable Bo
 pub fn Graph.try_fill(edit self, g: Id, h: Id) -> Bool {
   claim identical(@encoding.groups, old @encoding.groups)
   claim if (old self).has_shortest_forms() { @has_shortest_forms() }
-  claim if (old self).is_within_edge_count() { @is_within_edge_count() }
 
   if @tally.get(g, h) > 0 { return false }
   edges = @encoding.groups.possible_edges(g, h)
@@ -109,11 +102,6 @@ fn Graph.count_change(edit self, g: Id, h: Id, change: Int) {
   @tally.add(g, h, change)
   @edge_count += change
   @encoding.set_link(g, h, @block(g, h).prefers_link())
-  @check_entry_count()
-}
-
-fn Graph.check_entry_count(self) {
-  if @encoding.entry_count() > @edge_count { panic("the entries never outnumber the edges") }
 }
 
 // Merges two groups if that lowers the number of entries, and returns whether it did.
@@ -167,12 +155,10 @@ pub fn Graph.merge(edit self, kept: Id, gone: Id) {
   claim @encoding.groups.has_joined(old @encoding.groups, kept, gone)
   claim @encoding.has_same_edges(old @encoding)
   claim if (old self).has_shortest_forms() { @has_shortest_forms() }
-  claim if (old self).is_within_edge_count() { @is_within_edge_count() }
 
   @link_as_merged(kept, gone)
   @encoding.merge(kept, gone)
   @tally.merge(kept, gone)
-  @check_entry_count()
   proof if (old self).has_true_counts() { merge_keeps_counts(old self, self, kept, gone) }
   proof links_after_merge(old self, self, kept, gone)
 }

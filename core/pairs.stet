@@ -1,6 +1,6 @@
 // A set of unordered pairs of ids, which can list the partners of any id.
 
-import ./sums { pair_sum, pair_sum_changed, pair_sum_same }
+import ./sums { pair_sum, pair_sum_changed, pair_sum_le, pair_sum_same }
 
 // Nodes and groups are numbered from 0. A Map holds fewer than 2^32 keys, so every node fits.
 pub type Id = u32
@@ -148,6 +148,19 @@ pub fn Pairs.shrink_to_fit(edit self) {
 
   for edit row in @rows { row.shrink_to_fit() }
   proof same_rows_keep_count(old @rows, @rows)
+}
+
+pub proof fn size_is_count(pairs: Pairs) {
+  claim pairs.size == pair_sum(pairs.rows.size, (a, b) => Int(pairs.has(a, b))) and pairs.size >= 0
+
+  pair_sum_same(
+    pairs.rows.size,
+    (a, b) => Int(is_in_row(pairs.rows, a, b)),
+    pairs.rows.size,
+    (a, b) => Int(pairs.has(a, b)),
+  )
+  pair_sum_le(pairs.rows.size, (_, _) => 0, (a, b) => Int(pairs.has(a, b)))
+  pair_sum_same(0, (_, _) => 0, pairs.rows.size, (_, _) => 0)
 }
 
 proof fn same_rows_keep_count(before: [Set<Id>], after: [Set<Id>]) {

@@ -69,6 +69,51 @@ proof fn sum_same_up_to(count: Int, f: fn(Id) -> Int, new_count: Int, g: fn(Id) 
   sum_same(ids(count), f, g)
 }
 
+pub proof fn pair_sum_le(count: Int, f: fn(Id, Id) -> Int, g: fn(Id, Id) -> Int) {
+  require every a in ids(count) {
+    every b in ids(count) { f(a, b) <= g(a, b) }
+  }
+
+  claim pair_sum(count, f) <= pair_sum(count, g)
+
+  prove every a in ids(count) { row_sum(count, a, f) <= row_sum(count, a, g) } by {
+    sum_le(ids(count), b => if a <= b { f(a, b) } else { 0 }, b => if a <= b { g(a, b) } else { 0 })
+  }
+
+  sum_le(ids(count), a => row_sum(count, a, f), a => row_sum(count, a, g))
+}
+
+pub proof fn pair_sum_of_both(
+  count: Int,
+  f: fn(Id, Id) -> Int,
+  g: fn(Id, Id) -> Int,
+  both: fn(Id, Id) -> Int,
+) {
+  require every a in ids(count) {
+    every b in ids(count) { both(a, b) == f(a, b) + g(a, b) }
+  }
+
+  claim pair_sum(count, both) == pair_sum(count, f) + pair_sum(count, g)
+
+  prove every a in ids(count) {
+    row_sum(count, a, both) == row_sum(count, a, f) + row_sum(count, a, g)
+  } by {
+    sum_of_both(
+      ids(count),
+      b => if a <= b { f(a, b) } else { 0 },
+      b => if a <= b { g(a, b) } else { 0 },
+      b => if a <= b { both(a, b) } else { 0 },
+    )
+  }
+
+  sum_of_both(
+    ids(count),
+    a => row_sum(count, a, f),
+    a => row_sum(count, a, g),
+    a => row_sum(count, a, both),
+  )
+}
+
 // Changing the term of one pair changes the sum by as much.
 pub proof fn pair_sum_changed(
   count: Int,

@@ -43,3 +43,72 @@ proof fn total_follows_tally(before: Graph, after: Graph, g: Id, h: Id, change: 
     change,
   )
 }
+
+spec fn shorter_form(edges: Int, room: Int) -> Int { min(edges, 1 + room - edges) }
+
+// The entries that a pair of groups takes in its shorter form.
+spec fn Graph.cost(self, g: Id, h: Id) -> Int { shorter_form(@tally.count(g, h), @room(g, h)) }
+
+spec fn Graph.exception_count(self, g: Id, h: Id) -> Int {
+  if @encoding.links.has(g, h) { @room(g, h) - @tally.count(g, h) } else { @tally.count(g, h) }
+}
+
+proof fn exceptions_by_groups(graph: Graph) {
+  require graph.has_true_tally()
+
+  spec count = graph.encoding.node_count()
+  claim graph.encoding.exceptions.size == pair_sum(count, (g, h) => graph.exception_count(g, h))
+
+  encoding = graph.encoding
+  prove every g in ids(count) {
+    every h in ids(count) {
+      cross_sum(graph.members(g), graph.members(h), (a, b) => Int(encoding.exceptions.has(a, b)))
+        == if g == h { 2 * graph.exception_count(g, h) } else { graph.exception_count(g, h) }
+    }
+  } by {
+    prove graph.has_true_count(g, h)
+    exceptions_between(encoding, g, h)
+    pairs_are_whole(graph.members(g).size)
+  }
+
+  size_is_count(encoding.exceptions)
+  pair_sum_by_groups(
+    encoding.groups,
+    (a, b) => Int(encoding.exceptions.has(a, b)),
+    (g, h) => graph.exception_count(g, h),
+  )
+}
+
+proof fn entries_by_groups(graph: Graph) {
+  require graph.has_shortest_forms()
+
+  spec count = graph.encoding.node_count()
+  claim graph.encoding.links.size + graph.encoding.exceptions.size
+    == pair_sum(count, (g, h) => graph.cost(g, h))
+
+  size_is_count(graph.encoding.links)
+  exceptions_by_groups(graph)
+  pair_sum_of_both(
+    count,
+    (g, h) => Int(graph.encoding.links.has(g, h)),
+    (g, h) => graph.exception_count(g, h),
+    (g, h) => graph.cost(g, h),
+  )
+}
+
+// No pair of groups takes more entries than it has edges, so neither does the whole graph.
+pub proof fn entries_are_within_edges(graph: Graph) {
+  require graph.has_shortest_forms()
+  claim graph.encoding.links.size + graph.encoding.exceptions.size <= graph.edge_count
+  claim graph.encoding.links.size >= 0 and graph.encoding.exceptions.size >= 0
+
+  size_is_count(graph.encoding.links)
+  size_is_count(graph.encoding.exceptions)
+  entries_by_groups(graph)
+  edges_by_groups(graph)
+  pair_sum_le(
+    graph.encoding.node_count(),
+    (g, h) => graph.cost(g, h),
+    (g, h) => graph.tally.count(g, h),
+  )
+}
