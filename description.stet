@@ -59,12 +59,7 @@ BadDescription is Shown {
 pub fn Summary.restore(description: Description<Node>) -> Summary<Node> fails BadDescription {
   var summary = Summary<Node>.new()
   groups = summary.restore_groups(description.groups)
-  for at, (first, second) in description.links {
-    g = groups.get(first) else fail :bad_link(at)
-    h = groups.get(second) else fail :bad_link(at)
-    if not summary.graph.try_fill(g, h) { fail :bad_link(at) }
-  }
-
+  summary.restore_links(groups, description.links)
   summary.restore_exceptions(description.missing, description.listed)
   summary
 }
@@ -85,6 +80,17 @@ fn Summary.restore_groups(edit self, groups: [List<Node>]) -> List<Id> fails Bad
   }
 
   ids
+}
+
+fn Summary.restore_links(edit self, groups: [Id], links: [(Int, Int)]) fails BadDescription {
+  // A lone node's link to itself adds no edge, so the edges can't show whether a link is a repeat.
+  var seen = Set<(Int, Int)>()
+  for at, (first, second) in links {
+    g = groups.get(first) else fail :bad_link(at)
+    h = groups.get(second) else fail :bad_link(at)
+    if not seen.add((min(first, second), max(first, second))) { fail :bad_link(at) }
+    if not @graph.try_fill(g, h) { fail :bad_link(at) }
+  }
 }
 
 fn Summary.restore_exceptions(edit self, missing: [(Node, Node)], listed: [(Node, Node)])

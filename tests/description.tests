@@ -88,11 +88,13 @@ test "a description that contradicts itself is refused" {
     (Description { ..good, links: [(0, 2)] }, :bad_link(0)),
     (Description { ..good, links: [(-1, 0)] }, :bad_link(0)),
     (Description { ..good, links: [(0, 1), (1, 0)] }, :bad_link(1)),
+    (Description { groups: [[1]], links: [(0, 0), (0, 0)] }, :bad_link(1)),
     (Description { ..good, missing: [(1, 2)] }, :bad_missing(0)),
     (Description { ..good, missing: [(1, 9)] }, :bad_missing(0)),
     (Description { ..good, missing: [(1, 3), (3, 1)] }, :bad_missing(1)),
     (Description { ..good, listed: [(1, 1)] }, :bad_listed(0)),
     (Description { ..good, listed: [(1, 9)] }, :bad_listed(0)),
+    (Description { ..good, listed: [(9, 1)] }, :bad_listed(0)),
     (Description { ..good, listed: [(1, 3)] }, :bad_listed(0)),
     (Description { ..good, listed: [(1, 2), (2, 1)] }, :bad_listed(1)),
     (Description { ..good, missing: [(3, 1)], listed: [(1, 3)] }, :bad_listed(0)),
