@@ -1,5 +1,6 @@
 import graphsummary { BadDescription, Description, Saving, Summary }
 import json
+import random { Rng }
 
 import ./graphs { edited_summary }
 
@@ -20,8 +21,7 @@ fn has_either_way(pairs: [(Int, Int)], a: Int, b: Int) -> Bool {
 }
 
 // This reads the description as a user would, and judges it by the spec's rules.
-test "each pair of groups is described exactly, in its shorter form" (seed: Int, edits: u8) {
-  summary = edited_summary(seed, edits)
+fn expect_shortest_description(summary: Summary<Int>) {
   Description { groups, links, missing, listed } = summary.describe()
   expect groups.flat_map(group => group).sorted() == summary.nodes().sorted()
 
@@ -48,6 +48,76 @@ test "each pair of groups is described exactly, in its shorter form" (seed: Int,
   expect saving.links == links.size and saving.exceptions == missing.size + listed.size
   expect saving.entries() == shortest
   expect saving.edges == summary.expand().size
+}
+
+test "each pair of groups is described exactly, in its shorter form" (seed: Int, edits: u8) {
+  expect_shortest_description(edited_summary(seed, edits))
+}
+
+type GroupSize = Int where 1 <= it <= 4
+type GroupSizes = List<GroupSize> where it.size <= 5
+
+// Draws a graph on groups of these sizes, and returns its edges with a description of it. Each pair
+// of groups takes either form, whatever that costs, and everything is in a random order.
+fn draw_description(sizes: GroupSizes, seed: Int) -> (List<(Int, Int)>, Description<Int>) {
+  var rng = random.new(seed), edges = List<(Int, Int)>(), drawn = Description<Int> { groups: [] }
+  for at, size in sizes {
+    drawn.groups.push(List.filled_by(size, member => 10 * member - at))
+  }
+
+  for g in 0..sizes.size {
+    for h in 0..=g {
+      (is_linked, density) = (rng.chance(0.5), rng.float())
+      if is_linked { drawn.links.push(either_way(g, h, edit rng)) }
+      for a in drawn.groups[g] {
+        for b in drawn.groups[h].filter(b => g != h or a < b) {
+          is_edge = rng.chance(density)
+          if is_edge { edges.push((a, b)) }
+          if is_linked and not is_edge { drawn.missing.push(either_way(a, b, edit rng)) }
+          if is_edge and not is_linked { drawn.listed.push(either_way(a, b, edit rng)) }
+        }
+      }
+    }
+  }
+
+  rng.shuffle(edit drawn.links)
+  rng.shuffle(edit drawn.missing)
+  rng.shuffle(edit drawn.listed)
+  for edit members in drawn.groups { rng.shuffle(edit members) }
+  (edges, drawn)
+}
+
+fn either_way(a: Int, b: Int, edit rng: Rng) -> (Int, Int) {
+  if rng.chance(0.5) { (a, b) } else { (b, a) }
+}
+
+test "a description in any form is restored exactly, and shortened" (sizes: GroupSizes, seed: Int) {
+  (edges, drawn) = draw_description(sizes, seed)
+  restored = Summary.restore(drawn)
+  nodes = drawn.groups.flat_map(members => members)
+  expect restored.nodes() == nodes and restored.describe().groups == drawn.groups
+  for a in nodes {
+    expect restored.neighbors(a)?.sorted()
+      == nodes.filter(b => has_either_way(edges, a, b)).sorted()
+  }
+
+  expect restored.saving().edges == edges.size
+  expect_shortest_description(restored)
+}
+
+test "an entry that's repeated or in the wrong list is refused" (sizes: GroupSizes, seed: Int) {
+  (_, good) = draw_description(sizes, seed)
+  for (g, h) in good.links {
+    expect refusal(Description { ..good, links: good.links + [(h, g)] })
+      == :bad_link(good.links.size)
+  }
+
+  for (a, b) in good.missing + good.listed {
+    expect refusal(Description { ..good, missing: good.missing + [(b, a)] })
+      == :bad_missing(good.missing.size)
+    expect refusal(Description { ..good, listed: good.listed + [(b, a)] })
+      == :bad_listed(good.listed.size)
+  }
 }
 
 test "a summary comes back from JSON, and takes further edits" (seed: Int, edits: u8) {
