@@ -34,77 +34,13 @@ pub fn Summary.describe(self) -> Description<Node> {
   }
 }
 
-// Says why a description was refused. Each case holds a position in the list that's at fault.
-pub type BadDescription =
-  | empty_group(Int)
-  | repeated_node(Int)
-  | bad_link(Int)
-  | bad_missing(Int)
-  | bad_listed(Int)
-
-BadDescription is Shown {
-  fn text(self) -> Text {
-    match self {
-      :empty_group(at) => "groups[{at}] is empty"
-      :repeated_node(at) => "groups[{at}] repeats a node"
-      :bad_link(at) => "links[{at}] is a repeat, or names a group that doesn't exist"
-      :bad_missing(at) => "missing[{at}] is a repeat, or isn't covered by a link"
-      :bad_listed(at) => "listed[{at}] is a repeat, is covered by a link or doesn't join two nodes"
+// Whether a description has just this summary's nodes, groups and edges.
+pub spec fn Summary.is_described_by(self, description: Description<Node>) -> Bool {
+  (every node: Node { @has_node(node) == description.has_node(node) })
+    and (every a: Node {
+      every b: Node { @are_together(a, b) == description.are_together(a, b) }
+    })
+    and every a: Node {
+      every b: Node { @has_edge(a, b) == description.has_edge(a, b) }
     }
-  }
-}
-
-// Rebuilds a summary from its description, without expanding it or searching again. It keeps the
-// groups, and rewrites any pair of them that wasn't in its shorter form.
-pub fn Summary.restore(description: Description<Node>) -> Summary<Node> fails BadDescription {
-  var summary = Summary<Node>.new()
-  groups = summary.restore_groups(description.groups)
-  summary.restore_links(groups, description.links)
-  summary.restore_exceptions(description.missing, description.listed)
-  summary
-}
-
-// Adds the nodes in their groups, and returns each group's id.
-fn Summary.restore_groups(edit self, groups: [List<Node>]) -> List<Id> fails BadDescription {
-  var ids = List<Id>()
-  for at, members in groups {
-    if members.is_empty() { fail :empty_group(at) }
-    first = Id(@names.size)
-    for node in members {
-      if @has_node(node) { fail :repeated_node(at) }
-      id = @ensure_id(node)
-      if id != first { @graph.merge(first, id) }
-    }
-
-    ids.push(first)
-  }
-
-  ids
-}
-
-fn Summary.restore_links(edit self, groups: [Id], links: [(Int, Int)]) fails BadDescription {
-  // A lone node's link to itself adds no edge, so the edges can't show whether a link is a repeat.
-  var seen = Set<(Int, Int)>()
-  for at, (first, second) in links {
-    g = groups.get(first) else fail :bad_link(at)
-    h = groups.get(second) else fail :bad_link(at)
-    if not seen.add((min(first, second), max(first, second))) { fail :bad_link(at) }
-    if not @graph.try_fill(g, h) { fail :bad_link(at) }
-  }
-}
-
-fn Summary.restore_exceptions(edit self, missing: [(Node, Node)], listed: [(Node, Node)])
-    fails BadDescription {
-  for at, (a, b) in missing {
-    if not @remove_edge(a, b) { fail :bad_missing(at) }
-  }
-
-  // An edge that's both missing and listed could mean either.
-  removed = Set.of(missing)
-  for at, (a, b) in listed {
-    x = @id_of(a) else fail :bad_listed(at)
-    y = @id_of(b) else fail :bad_listed(at)
-    if x == y or removed.has((a, b)) or removed.has((b, a)) { fail :bad_listed(at) }
-    if not @graph.set_edge(x, y, true) { fail :bad_listed(at) }
-  }
 }

@@ -4,13 +4,13 @@
 
 pub module
 
-part description, misfits
+part description, meaning, misfits, restore
 
 import json { Json }
 import random
 
 import ./core/graph { Graph, entries_are_within_edges }
-import ./core/pairs { Id }
+import ./core/pairs { Id, has_no_repeats, has_pair }
 import ./search/nearby { merge_nearby }
 import ./search/sketches { merge_by_sketches }
 
@@ -300,11 +300,6 @@ pub spec fn Summary.has_joined(self, before: Summary<Node>, a: Node, b: Node) ->
 // The list with this node at its end, unless it already has it.
 pub spec fn with_node<Node: Exact + Equal>(nodes: [Node], node: Node) -> [Node] {
   if nodes.has(node) { nodes } else { nodes + [node] }
-}
-
-// Whether the list has this pair, in either direction.
-pub spec fn has_pair<T: Exact + Equal>(pairs: [(T, T)], a: T, b: T) -> Bool {
-  pairs.has((a, b)) or pairs.has((b, a))
 }
 
 pub spec fn is_in_any<Node: Exact + Equal>(pairs: [(Node, Node)], node: Node) -> Bool {

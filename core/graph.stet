@@ -84,17 +84,29 @@ pub fn Graph.set_edge(edit self, a: Id, b: Id, is_present: Bool) -> ignorable Bo
   true
 }
 
-// Adds every possible edge between two groups, unless they already have some.
-pub fn Graph.try_fill(edit self, g: Id, h: Id) -> Bool {
+// Adds every possible edge between two groups that have none yet.
+pub fn Graph.fill(edit self, g: Id, h: Id) {
+  proved require every x: Id {
+    every y: Id {
+      not @encoding.groups.are_in(x, y, g, h) or not @encoding.has_edge(x, y)
+    }
+  }
+
+  claim every x: Id {
+    every y: Id {
+      @encoding.has_edge(x, y)
+        == ((old @encoding).has_edge(x, y) or (x != y and @encoding.groups.are_in(x, y, g, h)))
+    }
+  }
+
   claim identical(@encoding.groups, old @encoding.groups)
   claim if (old self).has_shortest_forms() { @has_shortest_forms() }
 
-  if @tally.get(g, h) > 0 { return false }
+  proof if @has_true_counts() { arcs_of_no_edges(@encoding, @members(g), @members(h)) }
   edges = @encoding.groups.possible_edges(g, h)
   @encoding.toggle_block(g, h)
   @count_change(g, h, edges)
   proof if (old self).has_true_counts() { fill_keeps_counts(old self, self, g, h) }
-  true
 }
 
 // Counts edges that were added or removed between two groups, and gives the pair its shorter form.
@@ -153,6 +165,10 @@ fn Graph.saving_toward(self, g: Id, h: Id, other: Id) -> Int {
 pub fn Graph.merge(edit self, kept: Id, gone: Id) {
   require kept != gone, kept < @encoding.node_count(), gone < @encoding.node_count()
   claim @encoding.groups.has_joined(old @encoding.groups, kept, gone)
+  claim every node, group in old @encoding.groups.group_of {
+    @group_of(Id(node)) == if group == gone { kept } else { group }
+  }
+
   claim @encoding.has_same_edges(old @encoding)
   claim if (old self).has_shortest_forms() { @has_shortest_forms() }
 

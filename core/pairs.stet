@@ -23,6 +23,18 @@ pub spec fn is_same_pair(x: Id, y: Id, a: Id, b: Id) -> Bool {
   (x == a and y == b) or (x == b and y == a)
 }
 
+// Whether the list has this pair, in either direction.
+pub spec fn has_pair<T: Exact + Equal>(pairs: [(T, T)], a: T, b: T) -> Bool {
+  pairs.has((a, b)) or pairs.has((b, a))
+}
+
+// Whether no pair is in the list twice, in either direction.
+pub spec fn has_no_repeats<T: Exact + Equal>(pairs: [(T, T)]) -> Bool {
+  every at, (a, b) in pairs {
+    every earlier in 0..at { pairs[earlier] != (a, b) and pairs[earlier] != (b, a) }
+  }
+}
+
 pub fn Pairs.new() -> Pairs { Pairs { rows: [], size: 0 } }
 
 pub fn Pairs.has(self, a: Id, b: Id) -> Bool {

@@ -28,6 +28,11 @@ pub spec fn Partition.is_in(self, node: Id, group: Id) -> Bool {
   node < @group_of.size and @group_of[node] == group
 }
 
+// Whether one of the nodes is in g, and the other in h.
+pub spec fn Partition.are_in(self, a: Id, b: Id, g: Id, h: Id) -> Bool {
+  max(a, b) < @group_of.size and is_same_pair(@group_of[a], @group_of[b], g, h)
+}
+
 pub spec fn Partition.are_together(self, a: Id, b: Id) -> Bool {
   max(a, b) < @group_of.size and @group_of[a] == @group_of[b]
 }
