@@ -9,7 +9,7 @@ part description, meaning, misfits, restore
 import json { Json }
 import random
 
-import ./core/graph { Graph, entries_are_within_edges }
+import ./core/graph { Graph, entries_are_within_edges, linked_groups_have_members }
 import ./core/pairs { Id, has_no_repeats, has_pair }
 import ./search/nearby { merge_nearby }
 import ./search/sketches { merge_by_sketches }
@@ -246,9 +246,27 @@ fn Summary.ensure_id(edit self, node: Node) -> Id {
 
 fn Summary.name_of(self, id: Id) -> Node { @names.key_at(id) }
 
-fn Summary.names_of(self, ids: [Id]) -> List<Node> { ids.map(id => @name_of(id)) }
+fn Summary.names_of(self, ids: [Id]) -> List<Node> {
+  claim every node: Node {
+    result.has(node) == (@id_of(node) is some(id) and ids.has(id))
+  }
+
+  claim result.size == ids.size
+  claim if ids.all_distinct(id => id) { result.all_distinct(node => node) }
+
+  ids.map(id => @name_of(id))
+}
 
 fn Summary.named_pairs(self, pairs: [(Id, Id)]) -> List<(Node, Node)> {
+  claim every a: Node {
+    every b: Node {
+      result.has((a, b)) == (@id_of(a) is some(x) and @id_of(b) is some(y) and pairs.has((x, y)))
+    }
+  }
+
+  claim result.size == pairs.size
+  claim if has_no_repeats(pairs) { has_no_repeats(result) }
+
   pairs.map(((a, b)) => (@name_of(a), @name_of(b)))
 }
 

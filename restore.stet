@@ -39,21 +39,6 @@ pub fn Summary.restore(description: Description<Node>) -> Summary<Node> fails Ba
   summary
 }
 
-spec fn Summary.is_in(self, node: Node, group: Id) -> Bool {
-  @id_of(node) is some(id) and @graph.encoding.groups.is_in(id, group)
-}
-
-// Whether the summary has just these groups, under these ids.
-spec fn Summary.has_groups(self, groups: [List<Node>], ids: [Id]) -> Bool {
-  ids.size == groups.size
-    and ids.all_distinct(id => id)
-    and (every id in ids { id < @names.size })
-    and (every node: Node { @has_node(node) == is_in_groups(groups, node) })
-    and every at, members in groups {
-      every node: Node { members.has(node) == @is_in(node, ids[at]) }
-    }
-}
-
 spec fn Summary.has_no_edges(self) -> Bool {
   every x: Id {
     every y: Id { not @graph.encoding.has_edge(x, y) }

@@ -225,3 +225,20 @@ proof fn pairs_are_whole(n: Int) {
   require n >= 0
   claim n * (n - 1) / 2 * 2 == n * (n - 1)
 }
+
+// A link to an empty group would be an entry that stands for no edges.
+pub proof fn linked_groups_have_members(graph: Graph) {
+  require graph.has_shortest_forms()
+  claim every g: Id {
+    every h: Id {
+      not graph.encoding.links.has(g, h) or graph.encoding.groups.members_of(g).size > 0
+    }
+  }
+
+  prove every g: Id {
+    every h: Id { graph.members(g).size > 0 or not graph.should_link(g, h) }
+  } by {
+    prove graph.has_true_count(g, h)
+    arcs_of_no_edges(graph.encoding, graph.members(g), graph.members(h))
+  }
+}

@@ -1,6 +1,6 @@
 // A set of unordered pairs of ids, which can list the partners of any id.
 
-import ./sums { pair_sum, pair_sum_changed, pair_sum_le, pair_sum_same }
+import ./sums { pair_sum, pair_sum_changed, pair_sum_le, pair_sum_same, size_of_listing }
 
 // Nodes and groups are numbered from 0. A Map holds fewer than 2^32 keys, so every node fits.
 pub type Id = u32
@@ -45,16 +45,72 @@ pub fn Pairs.has(self, a: Id, b: Id) -> Bool {
 
 // Returns each pair once, as the positions of its ids in `order`, sorted and with the lower first.
 pub fn Pairs.positions_in(self, order: Set<Id>) -> List<(Int, Int)> {
+  proved require @is_within(order)
+  claim result.all_distinct(pair => pair) and result.size == @size
+  claim every i: Int {
+    every j: Int { result.has((i, j)) == @has_at(order, i, j) }
+  }
+
   var pairs = List<(Int, Int)>()
   for first in 0..order.size {
-    for partner in @rows[order.key_at(first)] {
+    invariant pairs.all_distinct(pair => pair)
+    invariant every i: Int {
+      every j: Int { pairs.has((i, j)) == (i < first and @has_at(order, i, j)) }
+    }
+
+    partners = @rows[order.key_at(first)]
+    for partner in partners {
+      invariant pairs.all_distinct(pair => pair)
+      invariant every i: Int {
+        every j: Int {
+          pairs.has((i, j))
+            == (@has_at(order, i, j)
+              and (i < first or (i == first and not _rest.has(order.key_at(j)))))
+        }
+      }
+
       second = order.position(partner) else panic("the order has every id that's in a pair")
       if first <= second { pairs.push((first, second)) }
     }
   }
 
   pairs.sort()
+  proof positions_have_size(self, order, pairs)
   pairs
+}
+
+// Returns each pair once, sorted by the positions of its ids in `order`.
+pub fn Pairs.sorted_by(self, order: Set<Id>) -> List<(Id, Id)> {
+  proved require @is_within(order)
+  claim has_no_repeats(result) and result.size == @size
+  claim every a: Id {
+    every b: Id { has_pair(result, a, b) == @has(a, b) }
+  }
+
+  positions = @positions_in(order)
+  prove every (i, j) in positions { @has_at(order, i, j) } by { prove positions.has((i, j)) }
+  pairs = positions.map(((i, j)) => (order.key_at(i), order.key_at(j)))
+  prove every a: Id {
+    every b: Id { has_pair(pairs, a, b) == @has(a, b) }
+  } by {
+    if order.position(a) is some(i) and order.position(b) is some(j) {
+      prove positions.has((min(i, j), max(i, j))) == @has(a, b)
+    }
+  }
+
+  pairs
+}
+
+// Whether the set has every id that's in a pair.
+pub spec fn Pairs.is_within(self, order: Set<Id>) -> Bool {
+  every a: Id {
+    every b: Id { not @has(a, b) or order.has(a) }
+  }
+}
+
+// Whether the ids at these positions are a pair, with the lower position first.
+pub spec fn Pairs.has_at(self, order: Set<Id>, i: Int, j: Int) -> Bool {
+  0 <= i <= j < order.size and @has(order.key_at(i), order.key_at(j))
 }
 
 // Makes room for the next id, which has no partners yet.
@@ -214,3 +270,34 @@ proof fn toggle_changes_count(before: [Set<Id>], after: [Set<Id>], x: Id, y: Id)
     change,
   )
 }
+
+proof fn positions_have_size(pairs: Pairs, order: Set<Id>, positions: [(Int, Int)]) {
+  require pairs.is_within(order), positions.all_distinct(pair => pair)
+  require every i: Int {
+    every j: Int { positions.has((i, j)) == pairs.has_at(order, i, j) }
+  }
+
+  claim positions.size == pairs.size
+
+  prove every (i, j) in positions { pairs.has_at(order, i, j) } by { prove positions.has((i, j)) }
+
+  listed = positions.map(((i, j)) => lower_first(id_at(order, i), id_at(order, j)))
+  prove every a: Id {
+    every b: Id { listed.has((a, b)) == (a <= b and pairs.has(a, b)) }
+  } by {
+    if order.position(a) is some(i) and order.position(b) is some(j) {
+      prove positions.has((min(i, j), max(i, j))) == pairs.has(a, b)
+    }
+  }
+
+  count = pairs.rows.size
+  size_is_count(pairs)
+  size_of_listing(count, listed)
+  pair_sum_same(count, (a, b) => Int(listed.has((a, b))), count, (a, b) => Int(pairs.has(a, b)))
+}
+
+spec fn id_at(order: Set<Id>, at: Int) -> Id {
+  if 0 <= at < order.size { order.key_at(at) } else { 0 }
+}
+
+spec fn lower_first(a: Id, b: Id) -> (Id, Id) { (min(a, b), max(a, b)) }

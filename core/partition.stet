@@ -85,6 +85,30 @@ pub spec fn Partition.has_merged(self, before: Partition, kept: Id, gone: Id) ->
     }
 }
 
+// Returns the groups that aren't empty, in the order of their lowest members, which are sorted too.
+pub fn Partition.in_order(self) -> Map<Id, List<Id>> {
+  claim @is_listed_in(result, @group_of.size)
+
+  var groups = Map<Id, List<Id>>()
+  for node, group in @group_of {
+    invariant @is_listed_in(groups, node)
+
+    groups.get_or_insert(group, []).push(Id(node))
+  }
+
+  groups
+}
+
+// Whether the map has just the nodes below `count`, each once and under its own group.
+pub spec fn Partition.is_listed_in(self, groups: Map<Id, List<Id>>, count: Int) -> Bool {
+  (every node, group in @group_of { node >= count or groups.has(group) })
+    and every group, members in groups {
+      members.size > 0
+        and members.all_distinct(node => node)
+        and every node: Id { members.has(node) == (node < count and @is_in(node, group)) }
+    }
+}
+
 pub fn Partition.members_of_all(self, groups: Set<Id>) -> List<Id> {
   claim every node: Id {
     result.has(node) == (node < @group_of.size and groups.has(@group_of[node]))
