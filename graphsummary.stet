@@ -213,6 +213,11 @@ pub fn Summary.try_merge(edit self, a: Node, b: Node) -> Bool {
   claim @has_same_edges(old self) and @nodes() == (old self).nodes()
   claim if result { @has_joined(old self, a, b) }
   claim if result { @saving().entries() < (old self).saving().entries() }
+  claim result == ((old self).merge_saving(a, b) > 0)
+  claim if result {
+    @saving().entries() == (old self).saving().entries() - (old self).merge_saving(a, b)
+  }
+
   claim if not result { identical(self, old self) }
 
   g = @graph.group_of(@id_of(a) else return false)
@@ -287,6 +292,15 @@ pub spec fn Summary.differs_only_at(self, other: Summary<Node>, a: Node, b: Node
 
 pub spec fn Summary.is_added_before(self, a: Node, b: Node) -> Bool {
   @names.position(a) is some(first) and @names.position(b) is some(second) and first < second
+}
+
+// How many fewer entries there would be if the groups of two nodes were merged.
+pub spec fn Summary.merge_saving(self, a: Node, b: Node) -> Int {
+  if @id_of(a) is some(x) and @id_of(b) is some(y) and not @are_together(a, b) {
+    @graph.true_saving(@graph.group_of(x), @graph.group_of(y))
+  } else {
+    0
+  }
 }
 
 // Whether two nodes are in the same group.

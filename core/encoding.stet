@@ -23,8 +23,6 @@ pub fn Encoding.new() -> Encoding {
 
 pub fn Encoding.node_count(self) -> Int { @groups.group_of.size }
 
-pub fn Encoding.entry_count(self) -> Int { @links.size + @exceptions.size }
-
 pub fn Encoding.has_edge(self, a: Id, b: Id) -> Bool {
   a != b and a < @node_count() and b < @node_count() and @is_covered(a, b) != @exceptions.has(a, b)
 }
@@ -71,6 +69,8 @@ pub fn Encoding.edges(self) -> List<(Id, Id)> {
     invariant every x: Id {
       every y: Id { edges.has((x, y)) == (x < at and x < y and @has_edge(x, y)) }
     }
+
+    invariant edges.all_distinct(edge => edge) and every (x, _) in edges { x < at }
 
     a = Id(at)
     edges.append(@neighbors(a).filter(b => a < b).map(b => (a, b)))

@@ -1,7 +1,7 @@
 // A summarized graph of numbered nodes. It keeps each pair of groups in its shorter form, and
 // merges groups only if that saves entries.
 
-part forms, totals
+part forms, savings, totals
 
 import ./cost { Block }
 import ./counting {
@@ -11,7 +11,9 @@ import ./counting {
 import ./encoding { Encoding, same_edges_keep_count }
 import ./grouping { pair_sum_by_groups }
 import ./pairs { Id, is_same_pair, size_is_count }
-import ./sums { cross_sum, ids, pair_sum, pair_sum_changed, pair_sum_le, pair_sum_of_both }
+import ./sums {
+  cross_sum, ids, pair_sum, pair_sum_changed, pair_sum_le, pair_sum_of_both, pair_sum_of_two,
+}
 import ./tally { Tally }
 
 pub type Graph { pub readonly encoding: Encoding, tally: Tally, pub readonly edge_count: Int }
@@ -52,6 +54,8 @@ pub fn Graph.dense_partners(self, group: Id) -> List<Id> {
   })
 }
 
+pub spec fn Graph.entry_count(self) -> Int { @encoding.links.size + @encoding.exceptions.size }
+
 // Whether this has the same nodes and edges as `before`, in no more entries, and has split
 // none of its groups.
 pub spec fn Graph.is_regrouping_of(self, before: Graph) -> Bool {
@@ -59,8 +63,11 @@ pub spec fn Graph.is_regrouping_of(self, before: Graph) -> Bool {
     and @encoding.has_same_edges(before.encoding)
     and @encoding.groups.splits_no_group_of(before.encoding.groups)
     and @edge_count == before.edge_count
-    and @encoding.entry_count() <= before.encoding.entry_count()
-    and (@has_shortest_forms() or not before.has_shortest_forms())
+    and if before.has_shortest_forms() {
+      @has_shortest_forms() and @entry_count() <= before.entry_count()
+    } else {
+      true
+    }
 }
 
 // Adds or removes an edge, and returns whether that changed the graph.
@@ -120,15 +127,18 @@ fn Graph.count_change(edit self, g: Id, h: Id, change: Int) {
 pub fn Graph.try_merge(edit self, g: Id, h: Id) -> ignorable Bool {
   require g != h
   claim @is_regrouping_of(old self)
-  claim if result { @encoding.entry_count() < (old @encoding).entry_count() }
+  claim if (old self).has_shortest_forms() {
+    result == ((old self).true_saving(g, h) > 0)
+      and @entry_count() == (old self).entry_count() - max((old self).true_saving(g, h), 0)
+  }
+
   claim if result { @encoding.groups.has_joined(old @encoding.groups, g, h) }
   claim if not result { identical(self, old self) }
 
-  saving = @merge_saving(g, h) else return false
-  expected = @encoding.entry_count() - saving
+  if @merge_saving(g, h) is none { return false }
+  proof saving_has_no_order(self, g, h)
   (kept, gone) = @heavier_first(g, h)
   @merge(kept, gone)
-  if @encoding.entry_count() != expected { panic("a merge saves what merge_saving said") }
   true
 }
 
@@ -137,26 +147,46 @@ pub fn Graph.try_merge(edit self, g: Id, h: Id) -> ignorable Bool {
 pub fn Graph.merge_saving(self, g: Id, h: Id) -> Int? {
   require g != h
   claim if result is some(saving) { saving > 0 }
+  claim if @has_shortest_forms() { (result else 0) == max(@true_saving(g, h), 0) }
 
   (heavy, light) = @heavier_first(g, h)
   var saving = @entries(g, g) + @entries(g, h) + @entries(h, h) - @merged_inside(g, h).entries()
-  for other, _ in @tally.rows[light] {
+  partners = @tally.rows[light]
+  spec var done: [Id] = []
+  proof nothing_is_added_up(self, g, h)
+  for other, _ in partners {
+    invariant saving == @saving_so_far(g, h, done)
+    invariant every id: Id { done.has(id) == (partners.has(id) and not _rest.has(id)) }
+
     if other != g and other != h { saving += @saving_toward(g, h, other) }
+    proof one_more_is_added_up(self, g, h, done, other)
+    spec done = done + [other]
   }
 
   // Where only the heavy group has edges, a list stays as it is and a link costs at least one more
   // entry, so the saving can only fall from here.
-  for other in @encoding.links.rows[heavy] {
-    if saving <= 0 { break }
-    if other != g and other != h and not @tally.rows[light].has(other) {
-      saving += @saving_toward(g, h, other)
+  linked = @encoding.links.rows[heavy]
+  for other in linked {
+    invariant saving == @saving_so_far(g, h, done)
+    invariant every id: Id {
+      done.has(id) == (partners.has(id) or (linked.has(id) and not _rest.has(id)))
     }
+
+    if saving <= 0 { break }
+    if partners.has(other) { continue }
+    if other != g and other != h { saving += @saving_toward(g, h, other) }
+    proof one_more_is_added_up(self, g, h, done, other)
+    spec done = done + [other]
   }
+
+  proof if @has_shortest_forms() { the_rest_save_nothing(self, g, h, heavy, light, done) }
 
   if saving > 0 { saving } else { none }
 }
 
 fn Graph.saving_toward(self, g: Id, h: Id, other: Id) -> Int {
+  claim result == @saving_with(g, h, other)
+
   (first, second) = (@block(g, other), @block(h, other))
   first.entries() + second.entries() - first.joined(second).entries()
 }
@@ -172,11 +202,16 @@ pub fn Graph.merge(edit self, kept: Id, gone: Id) {
   claim @encoding.has_same_edges(old @encoding)
   claim if (old self).has_shortest_forms() { @has_shortest_forms() }
 
+  claim if (old self).has_shortest_forms() {
+    @entry_count() == (old self).entry_count() - (old self).true_saving(kept, gone)
+  }
+
   @link_as_merged(kept, gone)
   @encoding.merge(kept, gone)
   @tally.merge(kept, gone)
   proof if (old self).has_true_counts() { merge_keeps_counts(old self, self, kept, gone) }
   proof links_after_merge(old self, self, kept, gone)
+  proof if (old self).has_shortest_forms() { merge_saves(old self, self, kept, gone) }
 }
 
 // Gives `kept` the links that it will need once `gone` has joined it.

@@ -5,6 +5,8 @@ const node_count = 7
 type Small = Id where it < node_count
 type Step = set_edge(Small, Small, Bool) | merge(Small, Small)
 
+fn Encoding.entry_count(self) -> Int { @links.size + @exceptions.size }
+
 // A graph and its model, which take each step together.
 type Both { graph: Graph, model: Model }
 

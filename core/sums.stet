@@ -147,6 +147,85 @@ pub proof fn pair_sum_changed(
   sum_differs_at(ids(count), low, a => row_sum(count, a, f), a => row_sum(count, a, g))
 }
 
+// If only the pairs that have this id count, their sum is one over its partners.
+proof fn pair_sum_of_one(count: Int, id: Id, f: fn(Id, Id) -> Int) {
+  require id < count
+  require every a in ids(count) {
+    every b in ids(count) { f(a, b) == f(b, a) and (a == id or b == id or f(a, b) == 0) }
+  }
+
+  claim pair_sum(count, f) == ids(count).sum(other => f(id, other))
+
+  all = ids(count)
+  prove every a in all {
+    a == id or row_sum(count, a, f) == if a < id { f(id, a) } else { 0 }
+  } by {
+    if a != id {
+      sum_of_subset(count, [id], b => if a <= b { f(a, b) } else { 0 })
+    }
+  }
+
+  sum_differs_at(all, id, a => row_sum(count, a, f), a => if a < id { f(id, a) } else { 0 })
+  sum_of_both(
+    all,
+    a => if a < id { f(id, a) } else { 0 },
+    b => if id <= b { f(id, b) } else { 0 },
+    other => f(id, other),
+  )
+}
+
+// If only the pairs that have x or y count, they're the three among those two and those with each
+// other id, whose terms `outside` adds together.
+pub proof fn pair_sum_of_two(
+  count: Int,
+  x: Id,
+  y: Id,
+  f: fn(Id, Id) -> Int,
+  outside: fn(Id) -> Int,
+) {
+  require x != y, max(x, y) < count
+  require every a in ids(count) {
+    every b in ids(count) {
+      f(a, b) == f(b, a) and (a == x or a == y or b == x or b == y or f(a, b) == 0)
+    }
+  }
+
+  require every id in ids(count) {
+    outside(id) == if id == x or id == y { 0 } else { f(x, id) + f(y, id) }
+  }
+
+  claim pair_sum(count, f) == f(x, x) + f(x, y) + f(y, y) + ids(count).sum(outside)
+
+  all = ids(count)
+  pair_sum_of_both(
+    count,
+    (a, b) => if a == x or b == x { f(a, b) } else { 0 },
+    (a, b) => if a == x or b == x { 0 } else { f(a, b) },
+    f,
+  )
+  pair_sum_of_one(count, x, (a, b) => if a == x or b == x { f(a, b) } else { 0 })
+  pair_sum_of_one(count, y, (a, b) => if a == x or b == x { 0 } else { f(a, b) })
+  sum_of_both(
+    all,
+    id => f(x, id),
+    id => if id == x { 0 } else { f(y, id) },
+    id => f(x, id) + if id == x { 0 } else { f(y, id) },
+  )
+  sum_of_both(
+    all,
+    outside,
+    id => if id == x { f(x, x) } else if id == y { f(x, y) + f(y, y) } else { 0 },
+    id => f(x, id) + if id == x { 0 } else { f(y, id) },
+  )
+  sum_of_subset(count, [x, y], id => if id == x {
+    f(x, x)
+  } else if id == y {
+    f(x, y) + f(y, y)
+  } else {
+    0
+  })
+}
+
 // A list that has each pair once, with its lower id first, is as long as their count.
 pub proof fn size_of_listing(count: Int, pairs: [(Id, Id)]) {
   require pairs.all_distinct(pair => pair), every (a, b) in pairs { a <= b < count }

@@ -83,8 +83,7 @@ proof fn entries_by_groups(graph: Graph) {
   require graph.has_shortest_forms()
 
   spec count = graph.encoding.node_count()
-  claim graph.encoding.links.size + graph.encoding.exceptions.size
-    == pair_sum(count, (g, h) => graph.cost(g, h))
+  claim graph.entry_count() == pair_sum(count, (g, h) => graph.cost(g, h))
 
   size_is_count(graph.encoding.links)
   exceptions_by_groups(graph)
@@ -99,7 +98,7 @@ proof fn entries_by_groups(graph: Graph) {
 // No pair of groups takes more entries than it has edges, so neither does the whole graph.
 pub proof fn entries_are_within_edges(graph: Graph) {
   require graph.has_shortest_forms()
-  claim graph.encoding.links.size + graph.encoding.exceptions.size <= graph.edge_count
+  claim graph.entry_count() <= graph.edge_count
   claim graph.encoding.links.size >= 0 and graph.encoding.exceptions.size >= 0
 
   size_is_count(graph.encoding.links)

@@ -1,0 +1,161 @@
+// Defines what a merge would save, and proves that it does save that. Nothing here is compiled.
+
+part of graph
+
+// The entries that merging two groups would save, or minus those that it would add.
+pub spec fn Graph.true_saving(self, g: Id, h: Id) -> Int {
+  opaque
+  @saving_inside(g, h) + ids(@encoding.node_count()).sum(other => @saving_outside(g, h, other))
+}
+
+spec fn Graph.saving_inside(self, g: Id, h: Id) -> Int {
+  merged = shorter_form(@tally.count_inside(g, h), @room(g, g) + @room(g, h) + @room(h, h))
+  @cost(g, g) + @cost(g, h) + @cost(h, h) - merged
+}
+
+spec fn Graph.saving_outside(self, g: Id, h: Id, other: Id) -> Int {
+  opaque
+  if other == g or other == h { 0 } else { @saving_with(g, h, other) }
+}
+
+spec fn Graph.saving_with(self, g: Id, h: Id, other: Id) -> Int {
+  edges = @tally.count(g, other) + @tally.count(h, other)
+  @cost(g, other) + @cost(h, other) - shorter_form(edges, @room(g, other) + @room(h, other))
+}
+
+proof fn saving_has_no_order(graph: Graph, g: Id, h: Id) {
+  claim graph.true_saving(g, h) == graph.true_saving(h, g)
+
+  sum_same(
+    ids(graph.encoding.node_count()),
+    other => graph.saving_outside(g, h, other),
+    other => graph.saving_outside(h, g, other),
+  )
+}
+
+// What a merge saves on one pair of groups.
+spec fn saved_on(before: Graph, after: Graph, g: Id, h: Id) -> Int {
+  opaque
+  before.cost(g, h) - after.cost(g, h)
+}
+
+proof fn merge_saves(before: Graph, after: Graph, kept: Id, gone: Id) {
+  require before.has_shortest_forms(), after.has_shortest_forms()
+  require after.has_merged(before, kept, gone), before.has_pair(kept, gone)
+  require after.encoding.node_count() == before.encoding.node_count()
+  claim after.entry_count() == before.entry_count() - before.true_saving(kept, gone)
+
+  count = before.encoding.node_count()
+  entries_by_groups(before)
+  entries_by_groups(after)
+  pair_sum_of_both(
+    count,
+    (g, h) => after.cost(g, h),
+    (g, h) => saved_on(before, after, g, h),
+    (g, h) => before.cost(g, h),
+  )
+  merge_saves_on_each_pair(before, after, kept, gone)
+  pair_sum_of_two(
+    count,
+    kept,
+    gone,
+    (g, h) => saved_on(before, after, g, h),
+    other => before.saving_outside(kept, gone, other),
+  )
+}
+
+proof fn merge_saves_on_each_pair(before: Graph, after: Graph, kept: Id, gone: Id) {
+  require after.has_merged(before, kept, gone)
+  claim every g: Id {
+    every h: Id {
+      saved_on(before, after, g, h) == saved_on(before, after, h, g)
+    }
+  }
+
+  claim every g: Id {
+    every h: Id {
+      g == kept or g == gone or h == kept or h == gone or saved_on(before, after, g, h) == 0
+    }
+  }
+
+  claim every other: Id {
+    before.saving_outside(kept, gone, other)
+      == if other == kept or other == gone {
+        0
+      } else {
+        saved_on(before, after, kept, other) + saved_on(before, after, gone, other)
+      }
+  }
+
+  claim before.saving_inside(kept, gone)
+    == saved_on(before, after, kept, kept)
+      + saved_on(before, after, kept, gone)
+      + saved_on(before, after, gone, gone)
+
+  pairs_of_sum(before.members(kept).size, before.members(gone).size)
+}
+
+// The part of `true_saving` that's inside the two groups, or between them and those that are done.
+spec fn Graph.saving_so_far(self, g: Id, h: Id, done: [Id]) -> Int {
+  opaque
+  @saving_inside(g, h)
+    + ids(@encoding.node_count()).sum(other => @saving_if_done(g, h, done, other))
+}
+
+spec fn Graph.saving_if_done(self, g: Id, h: Id, done: [Id], other: Id) -> Int {
+  if done.has(other) { @saving_outside(g, h, other) } else { 0 }
+}
+
+proof fn nothing_is_added_up(graph: Graph, g: Id, h: Id) {
+  claim graph.saving_so_far(g, h, []) == graph.saving_inside(g, h)
+}
+
+proof fn one_more_is_added_up(graph: Graph, g: Id, h: Id, done: [Id], next: Id) {
+  require not done.has(next), next < graph.encoding.node_count()
+  claim graph.saving_so_far(g, h, done + [next])
+    == graph.saving_so_far(g, h, done) + graph.saving_outside(g, h, next)
+
+  sum_differs_at(
+    ids(graph.encoding.node_count()),
+    next,
+    other => graph.saving_if_done(g, h, done, other),
+    other => graph.saving_if_done(g, h, done + [next], other),
+  )
+}
+
+// Where the light group has no edges, a merge saves nothing, and it only costs anything at a link.
+proof fn the_rest_save_nothing(graph: Graph, g: Id, h: Id, heavy: Id, light: Id, done: [Id]) {
+  require graph.has_shortest_forms(), is_same_pair(heavy, light, g, h), graph.has_pair(g, h)
+  require every other: Id { done.has(other) or graph.tally.count(light, other) == 0 }
+  claim graph.true_saving(g, h) <= graph.saving_so_far(g, h, done)
+  claim if every other: Id {
+    done.has(other) or not graph.encoding.links.has(heavy, other)
+  } {
+    graph.true_saving(g, h) == graph.saving_so_far(g, h, done)
+  }
+
+  all = ids(graph.encoding.node_count())
+  prove every other in all {
+    done.has(other)
+      or (graph.saving_outside(g, h, other) <= 0
+        and (graph.encoding.links.has(heavy, other) or graph.saving_outside(g, h, other) == 0))
+  } by {
+    prove graph.encoding.links.has(heavy, other) == graph.should_link(heavy, other)
+    prove graph.room(light, other) >= 0
+  }
+
+  sum_le(
+    all,
+    other => graph.saving_outside(g, h, other),
+    other => graph.saving_if_done(g, h, done, other),
+  )
+  if every other: Id {
+    done.has(other) or not graph.encoding.links.has(heavy, other)
+  } {
+    sum_same(
+      all,
+      other => graph.saving_outside(g, h, other),
+      other => graph.saving_if_done(g, h, done, other),
+    )
+  }
+}
