@@ -9,6 +9,7 @@ part description, meaning, misfits, restore
 import json { Json }
 import random
 
+import ./core/fit { exceptions_are_counted, listed_at, missing_at, ranked_misfits }
 import ./core/graph { Graph, entries_are_within_edges, linked_groups_have_members }
 import ./core/pairs { Id, has_no_repeats, has_pair }
 import ./search/nearby { merge_nearby }

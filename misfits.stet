@@ -11,19 +11,60 @@ pub fn Misfit.exceptions(self) -> Int { @missing + @listed }
 // tie, the one that was added earlier comes first. A node that's alone has no group to fit, so it's
 // left out, as is one with no exceptions.
 pub fn Summary.misfits(self, limit: Size) -> List<Misfit<Node>> {
-  encoding = @graph.encoding
-  var nodes = List<Id>()
-  for node, group in encoding.groups.group_of {
-    is_alone = encoding.groups.members[group].size == 1
-    if not is_alone and not encoding.exceptions.rows[node].is_empty() { nodes.push(Id(node)) }
+  claim result.size <= limit
+  claim every misfit in result {
+    @is_misfit(misfit.node)
+      and misfit.missing == @missing_count(misfit.node)
+      and misfit.listed == @listed_count(misfit.node)
   }
 
-  nodes.sort_by_int(node => -encoding.exceptions.rows[node].size)
-  nodes.first_items(limit).map(node => @misfit(node))
+  claim every at, misfit in result {
+    every earlier in 0..at { @ranks_above(result[earlier].node, misfit.node) }
+  }
+
+  // A misfit is only left out to make room for worse ones.
+  claim every node: Node {
+    if @is_misfit(node) and not (any misfit in result { misfit.node == node }) {
+      result.size == limit and every misfit in result { @ranks_above(misfit.node, node) }
+    }
+  }
+
+  ranked = ranked_misfits(@graph.encoding)
+  ranked.first_items(limit).map(node => @misfit(node))
 }
 
 fn Summary.misfit(self, node: Id) -> Misfit<Node> {
+  claim result.node == @name_of(node)
+  claim result.missing == missing_at(@graph.encoding, node)
+    and result.listed == listed_at(@graph.encoding, node)
+
   exceptions = @graph.encoding.exceptions.rows[node]
+  proof exceptions_are_counted(@graph.encoding, node)
   missing = exceptions.count(other => @graph.encoding.is_covered(node, other))
   Misfit { node: @name_of(node), missing, listed: exceptions.size - missing }
+}
+
+// The number of edges that a node lacks, among those that its group's links imply.
+pub spec fn Summary.missing_count(self, node: Node) -> Int {
+  if @id_of(node) is some(id) { missing_at(@graph.encoding, id) } else { 0 }
+}
+
+// The number of a node's edges that no link implies.
+pub spec fn Summary.listed_count(self, node: Node) -> Int {
+  if @id_of(node) is some(id) { listed_at(@graph.encoding, id) } else { 0 }
+}
+
+pub spec fn Summary.exception_count(self, node: Node) -> Int {
+  @missing_count(node) + @listed_count(node)
+}
+
+pub spec fn Summary.is_misfit(self, node: Node) -> Bool {
+  @exception_count(node) > 0
+    and @id_of(node) is some(id)
+    and @graph.encoding.groups.members_of(@graph.group_of(id)).size > 1
+}
+
+pub spec fn Summary.ranks_above(self, a: Node, b: Node) -> Bool {
+  @exception_count(a) > @exception_count(b)
+    or (@exception_count(a) == @exception_count(b) and @is_added_before(a, b))
 }
