@@ -43,6 +43,21 @@ test "a self-loop is refused, and adds no node" {
   var summary = twins()
   expect summary.add_edge("cy", "cy") fails SelfLoop {}
   expect not summary.has_node("cy")
+  expect "{SelfLoop {}}" == "an edge can't join a node to itself"
+}
+
+test "a directed graph with a loop is kept, by giving each node a source and a target" {
+  arrows = [(1, 1), (1, 2), (2, 1), (2, 2), (2, 3)]
+  summary = Summary.of(arrows.map(((a, b)) => ((a, false), (b, true))))
+  restored = Summary.restore(summary.describe())
+  (a, b) = (each(1..=3), each(1..=3))
+  expect restored.has_edge((a, false), (b, true)) == arrows.has((a, b))
+}
+
+test "the saving is shown as its totals and the share of entries saved" {
+  saving = Saving { edges: 8, links: 1, exceptions: 2 }
+  expect saving.entries() == 3 and saving.entries_saved() == 5 and saving.fraction() == 0.625
+  expect "{saving}" == "8 edges as 1 link and 2 exceptions, saving 62.5%"
 }
 
 type Small = Int where 0 <= it < 6

@@ -173,6 +173,17 @@ test "a description that contradicts itself is refused" {
   for (description, reason) in cases { expect refusal(description) == reason }
 }
 
+test "a refusal names the list and the position that's at fault" {
+  (reason, start) = each(
+    (BadDescription.empty_group(1), "groups[1] is empty"),
+    (BadDescription.repeated_node(2), "groups[2] repeats"),
+    (BadDescription.bad_link(3), "links[3] "),
+    (BadDescription.bad_missing(4), "missing[4] "),
+    (BadDescription.bad_listed(5), "listed[5] "),
+  )
+  expect "{reason}".starts_with(start)
+}
+
 fn refusal(description: Description<Int>) -> BadDescription? {
   _ = Summary.restore(description) catch reason { return reason }
   none

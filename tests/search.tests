@@ -49,6 +49,18 @@ test "planted groups are found, among noise and among hubs" {
   expect Summary.of(sample(shape, 20_000)).saving().fraction() > planted_saving - 0.01
 }
 
+test "a graph of any shape is summarized, saved and loaded" {
+  edges = sample(each(Shape.all), 3000)
+  summary = Summary.of(edges)
+  restored = Summary.restore(summary.describe())
+  expect restored.describe() == summary.describe() and restored.saving() == summary.saving()
+  expect undirected(restored.expand()) == undirected(edges)
+}
+
+fn undirected(edges: [(Int, Int)]) -> Set<(Int, Int)> {
+  Set.of(edges.map(((a, b)) => (min(a, b), max(a, b))))
+}
+
 test "the same seed gives the same groups" {
   edges = sample(:copying, 2000)
   (first, second) = (Summary.of(edges), Summary.of(edges))
