@@ -59,9 +59,11 @@ pub spec fn Summary.exception_count(self, node: Node) -> Int {
 }
 
 pub spec fn Summary.is_misfit(self, node: Node) -> Bool {
+  groups = @graph.encoding.groups
   @exception_count(node) > 0
     and @id_of(node) is some(id)
-    and @graph.encoding.groups.members_of(@graph.group_of(id)).size > 1
+    and id < groups.group_of.size
+    and groups.members_of(groups.group_of[id]).size > 1
 }
 
 pub spec fn Summary.ranks_above(self, a: Node, b: Node) -> Bool {

@@ -46,7 +46,8 @@ pub spec fn listed_at(encoding: Encoding, node: Id) -> Int {
 }
 
 spec fn is_implied(encoding: Encoding, a: Id, b: Id) -> Bool {
-  a != b and max(a, b) < encoding.node_count() and encoding.is_covered(a, b)
+  group_of = encoding.groups.group_of
+  a != b and max(a, b) < group_of.size and encoding.links.has(group_of[a], group_of[b])
 }
 
 spec fn exceptions_at(encoding: Encoding, node: Id) -> Int {
