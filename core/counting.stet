@@ -96,10 +96,6 @@ pub proof fn arcs_of_full(graph: Encoding, left: [Id], right: [Id], is_inside: B
 
 pub proof fn arcs_as_sum(graph: Encoding, left: [Id], right: [Id]) {
   claim arcs(graph, left, right) == cross_sum(left, right, (a, b) => Int(graph.has_edge(a, b)))
-
-  prove every a in left {
-    degree(graph, a, right) == right.sum(b => Int(graph.has_edge(a, b)))
-  }
 }
 
 // Under a link, the exceptions are the pairs that have no edge. Elsewhere they're the edges.

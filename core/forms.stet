@@ -126,7 +126,6 @@ proof fn fill_keeps_counts(before: Graph, after: Graph, g: Id, h: Id) {
   prove every x: Id {
     every y: Id { after.has_true_count(x, y) }
   } by {
-    prove before.has_true_count(x, y)
     (left, right) = (after.members(x), after.members(y))
     if is_same_pair(x, y, g, h) {
       arcs_of_no_edges(before.encoding, left, right)
@@ -239,6 +238,5 @@ pub proof fn linked_groups_have_members(graph: Graph) {
     every h: Id { graph.members(g).size > 0 or not graph.should_link(g, h) }
   } by {
     prove graph.has_true_count(g, h)
-    arcs_of_no_edges(graph.encoding, graph.members(g), graph.members(h))
   }
 }

@@ -56,18 +56,15 @@ pub fn Graph.dense_partners(self, group: Id) -> List<Id> {
 
 pub spec fn Graph.entry_count(self) -> Int { @encoding.links.size + @encoding.exceptions.size }
 
-// Whether this has the same nodes and edges as `before`, in no more entries, and has split
-// none of its groups.
+// Whether this has the same nodes and edges as `before`, in no more entries, and has split none of
+// its groups.
 pub spec fn Graph.is_regrouping_of(self, before: Graph) -> Bool {
   @encoding.node_count() == before.encoding.node_count()
     and @encoding.has_same_edges(before.encoding)
     and @encoding.groups.splits_no_group_of(before.encoding.groups)
     and @edge_count == before.edge_count
-    and if before.has_shortest_forms() {
-      @has_shortest_forms() and @entry_count() <= before.entry_count()
-    } else {
-      true
-    }
+    and (not before.has_shortest_forms()
+      or (@has_shortest_forms() and @entry_count() <= before.entry_count()))
 }
 
 // Adds or removes an edge, and returns whether that changed the graph.

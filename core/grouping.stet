@@ -94,7 +94,6 @@ proof fn sum_by_members(groups: Partition, f: fn(Id) -> Int) {
     groups.members_of(g).sum(f) == all.sum(a => if groups.is_in(a, g) { f(a) } else { 0 })
   } by {
     sum_of_subset(count, groups.members_of(g), a => if groups.is_in(a, g) { f(a) } else { 0 })
-    sum_same(groups.members_of(g), f, a => if groups.is_in(a, g) { f(a) } else { 0 })
   }
 
   sum_by_rows_or_columns(

@@ -1,6 +1,6 @@
 // A set of unordered pairs of ids, which can list the partners of any id.
 
-import ./sums { pair_sum, pair_sum_changed, pair_sum_le, pair_sum_same, size_of_listing }
+import ./sums { pair_sum, pair_sum_changed, pair_sum_same, size_of_listing }
 
 // Nodes and groups are numbered from 0. A Map holds fewer than 2^32 keys, so every node fits.
 pub type Id = u32
@@ -227,7 +227,6 @@ pub proof fn size_is_count(pairs: Pairs) {
     pairs.rows.size,
     (a, b) => Int(pairs.has(a, b)),
   )
-  pair_sum_le(pairs.rows.size, (_, _) => 0, (a, b) => Int(pairs.has(a, b)))
   pair_sum_same(0, (_, _) => 0, pairs.rows.size, (_, _) => 0)
 }
 

@@ -47,6 +47,8 @@ proof fn merge_saves(before: Graph, after: Graph, kept: Id, gone: Id) {
 
   count = before.encoding.node_count()
   entries_by_groups(before)
+
+  // Both totals are sums over pairs of groups, so their difference is too.
   entries_by_groups(after)
   pair_sum_of_both(
     count,
@@ -139,9 +141,6 @@ proof fn the_rest_save_nothing(graph: Graph, g: Id, h: Id, heavy: Id, light: Id,
     done.has(other)
       or (graph.saving_outside(g, h, other) <= 0
         and (graph.encoding.links.has(heavy, other) or graph.saving_outside(g, h, other) == 0))
-  } by {
-    prove graph.encoding.links.has(heavy, other) == graph.should_link(heavy, other)
-    prove graph.room(light, other) >= 0
   }
 
   sum_le(
@@ -149,13 +148,4 @@ proof fn the_rest_save_nothing(graph: Graph, g: Id, h: Id, heavy: Id, light: Id,
     other => graph.saving_outside(g, h, other),
     other => graph.saving_if_done(g, h, done, other),
   )
-  if every other: Id {
-    done.has(other) or not graph.encoding.links.has(heavy, other)
-  } {
-    sum_same(
-      all,
-      other => graph.saving_outside(g, h, other),
-      other => graph.saving_if_done(g, h, done, other),
-    )
-  }
 }

@@ -13,13 +13,6 @@ pub spec fn ids(count: Int) -> [Id] {
   if count > 1 << 32 { ids(count - 1) } else { ids(count - 1) + [Id(count - 1)] }
 }
 
-pub proof fn ids_are_listed_once(count: Int) {
-  claim every id: Id { ids(count).has(id) == (id < count) }
-  claim ids(count).all_distinct(id => id)
-
-  prove every id: Id { id >= count or ids(count)[id] == id }
-}
-
 // Adds up `f` once for each unordered pair of ids below `count`, including an id with itself.
 pub spec fn pair_sum(count: Int, f: fn(Id, Id) -> Int) -> Int {
   opaque
@@ -64,9 +57,7 @@ proof fn sum_same_up_to(count: Int, f: fn(Id) -> Int, new_count: Int, g: fn(Id) 
   claim ids(new_count).sum(g) == ids(count).sum(f)
 
   rest = ids(new_count)[ids(count).size..]
-  prove ids(new_count) == ids(count) + rest
   prove rest.sum(g) == 0
-  sum_same(ids(count), f, g)
 }
 
 pub proof fn pair_sum_le(count: Int, f: fn(Id, Id) -> Int, g: fn(Id, Id) -> Int) {
@@ -76,11 +67,7 @@ pub proof fn pair_sum_le(count: Int, f: fn(Id, Id) -> Int, g: fn(Id, Id) -> Int)
 
   claim pair_sum(count, f) <= pair_sum(count, g)
 
-  prove every a in ids(count) { row_sum(count, a, f) <= row_sum(count, a, g) } by {
-    sum_le(ids(count), b => if a <= b { f(a, b) } else { 0 }, b => if a <= b { g(a, b) } else { 0 })
-  }
-
-  sum_le(ids(count), a => row_sum(count, a, f), a => row_sum(count, a, g))
+  prove every a in ids(count) { row_sum(count, a, f) <= row_sum(count, a, g) }
 }
 
 pub proof fn pair_sum_of_both(
@@ -97,21 +84,7 @@ pub proof fn pair_sum_of_both(
 
   prove every a in ids(count) {
     row_sum(count, a, both) == row_sum(count, a, f) + row_sum(count, a, g)
-  } by {
-    sum_of_both(
-      ids(count),
-      b => if a <= b { f(a, b) } else { 0 },
-      b => if a <= b { g(a, b) } else { 0 },
-      b => if a <= b { both(a, b) } else { 0 },
-    )
   }
-
-  sum_of_both(
-    ids(count),
-    a => row_sum(count, a, f),
-    a => row_sum(count, a, g),
-    a => row_sum(count, a, both),
-  )
 }
 
 // Changing the term of one pair changes the sum by as much.
@@ -252,7 +225,6 @@ pub proof fn sum_of_subset(count: Int, subset: [Id], f: fn(Id) -> Int) {
   claim ids(count).sum(f) == subset.sum(f)
 
   sum_of_listed(count, subset, f)
-  sum_same(ids(count), f, id => if subset.has(id) { f(id) } else { 0 })
 }
 
 proof fn sum_of_listed(count: Int, listed: [Id], f: fn(Id) -> Int) {

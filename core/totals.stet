@@ -16,7 +16,6 @@ proof fn edges_by_groups(graph: Graph) {
         == if g == h { 2 * graph.tally.count(g, h) } else { graph.tally.count(g, h) }
     }
   } by {
-    prove graph.has_true_count(g, h)
     arcs_as_sum(encoding, graph.members(g), graph.members(h))
   }
 
@@ -33,7 +32,7 @@ proof fn total_follows_tally(before: Graph, after: Graph, g: Id, h: Id, change: 
   claim after.has_true_counts()
 
   edges_by_groups(before)
-  edges_by_groups(after)
+  edges_by_groups(after)  // Both totals are sums of the tally, in which just one pair has changed.
   pair_sum_changed(
     before.encoding.node_count(),
     (x, y) => before.tally.count(x, y),
@@ -68,7 +67,6 @@ proof fn exceptions_by_groups(graph: Graph) {
   } by {
     prove graph.has_true_count(g, h)
     exceptions_between(encoding, g, h)
-    pairs_are_whole(graph.members(g).size)
   }
 
   size_is_count(encoding.exceptions)
