@@ -39,11 +39,7 @@ pub fn Summary.restore(description: Description<Node>) -> Summary<Node> fails Ba
   summary
 }
 
-spec fn Summary.has_no_edges(self) -> Bool {
-  every x: Id {
-    every y: Id { not @graph.encoding.has_edge(x, y) }
-  }
-}
+spec fn Summary.has_no_edges(self) -> Bool { @graph.encoding.has_no_edges() }
 
 spec fn Summary.has_same_groups(self, other: Summary<Node>) -> Bool {
   identical(@names, other.names) and identical(@graph.encoding.groups, other.graph.encoding.groups)

@@ -38,6 +38,12 @@ pub spec fn Encoding.has_same_edges(self, other: Encoding) -> Bool {
   }
 }
 
+pub spec fn Encoding.has_no_edges(self) -> Bool {
+  every x: Id {
+    every y: Id { not @has_edge(x, y) }
+  }
+}
+
 // The number of pairs of nodes that have an edge.
 pub spec fn Encoding.true_edge_count(self) -> Int {
   opaque

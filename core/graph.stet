@@ -188,9 +188,15 @@ fn Graph.saving_toward(self, g: Id, h: Id, other: Id) -> Int {
   first.entries() + second.entries() - first.joined(second).entries()
 }
 
-// Moves `gone` into `kept`, whatever that costs.
+// Moves `gone` into `kept`.
 pub fn Graph.merge(edit self, kept: Id, gone: Id) {
   require kept != gone, kept < @encoding.node_count(), gone < @encoding.node_count()
+
+  // Every merge has to save an entry, except when saved groups are set up before there are any
+  // edges.
+  proved require not @has_shortest_forms()
+    or @true_saving(kept, gone) > 0
+    or @encoding.has_no_edges()
   claim @encoding.groups.has_joined(old @encoding.groups, kept, gone)
   claim every node, group in old @encoding.groups.group_of {
     @group_of(Id(node)) == if group == gone { kept } else { group }
