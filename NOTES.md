@@ -15,6 +15,8 @@
 5. The links and exceptions never outnumber my graph's edges.
 6. A merge is accepted only if it lowers the number of links and exceptions.
 7. Each of my nodes is in exactly one group.
+8. The saving that I'm shown counts my real edges, links and exceptions.
+9. Describing my summary and restoring it gives me the same nodes, groups and edges.
 
 ## Other rules
 - If both forms of a pair take the same number of entries, it's a plain list.
@@ -25,5 +27,6 @@
 - A node that's alone in its group, or is in no exception, is never a misfit. Of two misfits that
   tie, the one that was added first comes first.
 - The same edges in the same order, with the same `Search`, give the same summary.
+- A description that has a link or an exception twice, in either direction, is refused.
 - Restoring keeps a description's groups as given, adds the nodes in that order, and rewrites any
   pair of groups that was described in its longer form.

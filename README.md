@@ -67,20 +67,36 @@ The search holds the whole graph in memory, and the run peaked at 2.7 GB.
 node's exceptions. An edit takes constant time unless it tips a pair of groups into its other form,
 which rewrites that pair's exceptions.
 
-## What's proved, checked and tested
+## What's proved and what's tested
 **Proved,** for nodes of type Int and for calls that return:
-- A new summary has exactly the edges that it was given. `expand` returns those and no others, and
-  `neighbors` returns each of a node's neighbors once.
-- An edit changes the named edge and no other. A refused self-loop or merge changes nothing.
-- No merge or search changes any edge.
-- Each node is in exactly one group.
-- After every edit, merge and restore, each pair of groups is stored as a link exactly if that takes
-  fewer entries than listing its edges.
+- **Edges.** A new summary has exactly the edges that it was given. `expand` returns each edge once
+  and nothing else, and `neighbors` does the same for a node's neighbors. An edit changes the named
+  edge and no other, and no merge or search changes any. A refused self-loop, removal or merge
+  changes nothing.
+- **Nodes and groups.** A new summary has just the nodes of its edges. Each node is in exactly one
+  group, whose members `group_of` returns once each. An edit keeps every node and group, and adds
+  only the nodes that it names, each alone. `try_merge` joins just the two named groups, and a
+  search keeps every node and splits no group.
+- **Size.** Each pair of groups is stored as a link exactly if that takes fewer entries than listing
+  its edges. `saving` reports the real numbers: the edges that `expand` returns, and the links and
+  exceptions that `describe` does. The links and exceptions never outnumber the edges.
+- **Merges.** `try_merge` accepts a merge exactly if it lowers the number of entries, and every merge
+  that a search makes lowers it too.
+- **Saving and loading.** `describe` returns a valid description with the summary's nodes, groups,
+  links and edges. `restore` accepts exactly the valid descriptions, in whichever form, and its
+  summary has their nodes, groups and edges. So a round trip is never refused, and loses none of
+  those. meaning.stet says what a description means, and which are valid.
+- **Misfits.** `misfits` returns the worst-fitting nodes in order, with their true counts, and
+  leaves one out only for the limit.
 
-**Checked on every edit or merge,** with a panic if it's ever false: the links and exceptions don't
-outnumber the edges, and an accepted merge lowered their count.
+**Where the proofs stop.** They don't show that a call ends or that it can't panic. The code in
+core/ is the same for every type of node, but its mapping from your nodes to numbers is only proved
+for Int, and for Text in the calls that the demo makes. The round trip is proved as far as the
+`Description`, and not through JSON. No rule above relies on a check at run time.
 
-**Only tested,** mostly against a slow model: the totals that `saving` reports and those checks
-use, what `describe` and `misfits` return, the edges that `restore` rebuilds, that `expand` repeats
-no edge, that a merge which saves an entry is accepted, and that the search ends, finds planted
-groups and leaves no saving merge in a small graph. Freedom from panics isn't proved.
+**Only tested:**
+- That the search ends, finds planted groups, leaves no saving merge in a small graph and gives the
+  same groups for the same seed.
+- Writing and reading JSON, the order of a description's lists, and which `BadDescription` a refusal
+  gives.
+- The share that `fraction()` works out from the totals, and the messages.
