@@ -80,8 +80,8 @@ which rewrites that pair's exceptions.
 - **Size.** Each pair of groups is stored as a link exactly if that takes fewer entries than listing
   its edges. `saving` reports the real numbers: the edges that `expand` returns, and the links and
   exceptions that `describe` does. The links and exceptions never outnumber the edges.
-- **Merges.** `try_merge` accepts a merge exactly if it lowers the number of entries, and every merge
-  that a search makes lowers it too.
+- **Merges.** `try_merge` accepts a merge exactly if it lowers the number of entries. In a graph that
+  has edges, every merge that a search makes lowers it too.
 - **Saving and loading.** `describe` returns a valid description with the summary's nodes, groups,
   links and edges. `restore` accepts exactly the valid descriptions, in whichever form, and its
   summary has their nodes, groups and edges. So a round trip is never refused, and loses none of
@@ -95,8 +95,8 @@ for Int, and for Text in the calls that the demo makes. The round trip is proved
 `Description`, and not through JSON. No rule above relies on a check at run time.
 
 **Only tested:**
-- That the search ends, finds planted groups, leaves no saving merge in a small graph and gives the
-  same groups for the same seed.
+- That the search ends, finds planted groups, leaves no saving merge in a small graph, merges nothing
+  in a graph with no edges and gives the same groups for the same seed.
 - Writing and reading JSON, the order of a description's lists, and which `BadDescription` a refusal
   gives.
 - The share that `fraction()` works out from the totals, and the messages.

@@ -67,6 +67,13 @@ test "the same seed gives the same groups" {
   expect first.nodes().all(node => first.group_of(node) == second.group_of(node))
 }
 
+test "nodes with no edges are never merged" {
+  var summary = Summary<Int>.new()
+  for node in 0..3 { summary.add_node(node) }
+  summary.merge_similar()
+  expect summary.describe().groups == [[0], [1], [2]]
+}
+
 test "with no search, the summary is the list of edges" {
   summary = Summary.of(biclique(3, 4), Search { rounds: 0, candidates: 0 })
   expect summary.saving() == Saving { edges: 12, links: 0, exceptions: 12 }
