@@ -1,0 +1,87 @@
+// Checks that a search does work in proportion to its graph. In a test, a limit on CPU time counts
+// calls and loop passes, so it doesn't depend on the machine.
+
+import graphsummary { Description, Search, Summary }
+import tasks
+
+const time_per_edge = 10us
+
+// A short search leaves room under the limit for graphs that are large enough to show the growth.
+const short_search = Search { rounds: 0, candidates: 4 }
+
+// Returns the number of entries that a search saves, and fails the test if it takes too long.
+fn saved_in_time(before: Summary<Int>, search: Search) -> Int {
+  limits = tasks.Limits { cpu: :total(time_per_edge * before.saving().edges) }
+  after = tasks.isolated(limits: limits, () => {
+    var summary = copy before
+    summary.merge_similar(search)
+    summary.saving()
+  })
+
+  before.saving().entries() - after.entries()
+}
+
+// Adds a group of new nodes, and returns its position.
+fn add_group(edit graph: Description<Int>, size: Size) -> Int {
+  first = (graph.groups.last()?.last() else 0) + 1
+  graph.groups.push(List.filled_by(size, at => first + at))
+  graph.groups.size - 1
+}
+
+// A graph in which many members are each joined to the same few hubs.
+data Crowd {
+  members: Size,
+  hubs: Size,
+
+  // The number of leaves that hang from each member but the first.
+  leaves: Size = 0,
+}
+
+// Returns the graph with its leaves in groups, and its members still alone.
+fn Crowd.summary(self) -> Summary<Int> {
+  var graph = Description<Int> { groups: [] }
+  hubs = List.filled_by(@hubs, _ => add_group(edit graph, 1))
+
+  // Each hub has enough leaves of its own that it doesn't merge with another.
+  for hub in hubs {
+    graph.links.push((hub, add_group(edit graph, @members / 2 + 2)))
+  }
+
+  for at in 0..@members {
+    member = add_group(edit graph, 1)
+    for hub in hubs { graph.links.push((member, hub)) }
+    if at > 0 and @leaves > 0 { graph.links.push((member, add_group(edit graph, @leaves))) }
+  }
+
+  Summary.restore(graph)
+}
+
+// A row of pairs of groups beside one hub. Merging a pair only saves an entry once the next pair
+// has been merged.
+fn dominoes(pairs: Size) -> Summary<Int> {
+  var graph = Description<Int> { groups: [] }
+  hub = add_group(edit graph, 1)
+  var previous = add_group(edit graph, 4)
+  for _ in 0..pairs {
+    left = add_group(edit graph, 2)
+    right = add_group(edit graph, 2)
+    graph.links.extend([(left, previous), (left, hub), (right, hub)])
+    for _ in 0..3 {
+      shared = add_group(edit graph, 1)
+      graph.links.extend([(shared, left), (shared, right), (shared, add_group(edit graph, 3))])
+    }
+
+    previous = left
+  }
+
+  Summary.restore(graph)
+}
+
+test "nodes that would all join one group, but not each other, join it quickly" {
+  crowd = Crowd { members: 1000, hubs: 2, leaves: 2 }
+  expect saved_in_time(crowd.summary(), short_search) == 999
+}
+
+test "a search is quick even if each merge only leads to one more" {
+  expect saved_in_time(dominoes(4000), short_search) > 0
+}
