@@ -85,3 +85,10 @@ test "nodes that would all join one group, but not each other, join it quickly" 
 test "a search is quick even if each merge only leads to one more" {
   expect saved_in_time(dominoes(4000), short_search) > 0
 }
+
+type Few = Int where 0 <= it <= 4
+
+test "a search is quick on any crowd around a few hubs" (hubs: Few, leaves: Few, seed: Int) {
+  crowd = Crowd { members: 600, hubs: hubs + 1, leaves }
+  expect saved_in_time(crowd.summary(), Search { ..short_search, seed }) > 0
+}
