@@ -24,7 +24,34 @@ pub fn merge_nearby(edit graph: Graph, limit: Size, edit rng: Rng) {
       }
     }
 
+    for group in groups_of(graph, merged) {
+      keep_growing(edit graph, partners, group, limit, edit rng)
+    }
+
     pending = affected_groups(graph, merged)
+  }
+}
+
+// Many groups may each save an entry by joining this one, and none by joining each other. Taking
+// one of them in each pass would be too slow, so this offers it twice as many candidates each time,
+// for as long as it takes one in every `limit`.
+fn keep_growing(edit graph: Graph, partners: [List<Id>], group: Id, limit: Size, edit rng: Rng) {
+  claim graph.is_regrouping_of(old graph)
+
+  var wanted = 1
+  loop {
+    var others = candidates(graph, partners, group, wanted * limit, edit rng).into_list()
+
+    // A regular order could tip one of the group's pairs into its other form at every merge.
+    rng.shuffle(edit others)
+    var taken = 0
+    for other in others {
+      (g, h) = (graph.group_of(group), graph.group_of(other))
+      if g != h and graph.try_merge(g, h) { taken += 1 }
+    }
+
+    if taken < wanted or wanted * limit >= partners.size { return }
+    wanted *= 2
   }
 }
 
@@ -69,8 +96,12 @@ fn best_match(graph: Graph, group: Id, others: Set<Id>) -> Id? {
 
 // A merge changes what other merges would save only for the new group and those it has edges to.
 fn affected_groups(graph: Graph, merged: [Id]) -> List<Id> {
-  grown = Set.of(merged.map(group => graph.group_of(group)))
+  grown = groups_of(graph, merged)
   var affected = copy grown
   for group in grown { affected.extend(graph.partners(group)) }
   affected.into_list()
+}
+
+fn groups_of(graph: Graph, nodes: [Id]) -> Set<Id> {
+  Set.of(nodes.map(node => graph.group_of(node)))
 }

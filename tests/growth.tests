@@ -90,5 +90,8 @@ type Few = Int where 0 <= it <= 4
 
 test "a search is quick on any crowd around a few hubs" (hubs: Few, leaves: Few, seed: Int) {
   crowd = Crowd { members: 600, hubs: hubs + 1, leaves }
-  expect saved_in_time(crowd.summary(), Search { ..short_search, seed }) > 0
+  saved = saved_in_time(crowd.summary(), Search { ..short_search, seed })
+
+  // A member saves an entry by joining the first one, unless it has more leaves than hubs.
+  expect saved > 0 or leaves > crowd.hubs
 }
