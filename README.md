@@ -50,8 +50,10 @@ Groups are never split. If many edits have worn the saving down, start again fro
 ## The search and its cost
 The search is greedy, so it doesn't always find the shortest summary. It first sorts groups by
 MinHash sketches to bring similar ones together. Then it compares each group with up to 32 that
-share a neighbor with it, until none of those merges saves anything. To trade saving for time, pass
-`of` or `merge_similar` a `Search { rounds: 20, candidates: 32, seed: 0 }` with other numbers.
+share a neighbor with it, until none of those merges saves anything or it has done the work of 32
+passes over the graph. To trade saving for time, pass `of` or `merge_similar` a
+`Search { rounds: 20, candidates: 32, seed: 0 }` with other numbers. `candidates` sets both of those
+limits, and if it's at least the number of nodes, no merge that would save an entry is left.
 
 bench/main.stet gave these times on one core, for generated graphs of about five million edges.
 The search holds the whole graph in memory, and the run peaked at 2.7 GB.

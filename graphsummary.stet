@@ -26,7 +26,9 @@ pub data Search {
   rounds: Size = 20,
 
   // The number of groups that each is then compared with, among those that share a neighbor with
-  // it.
+  // it. That's repeated wherever groups have merged, for up to the work of this many passes over
+  // the whole graph. If it's at least the number of nodes, no merge that would save an entry is
+  // left.
   candidates: Size = 32,
 
   // The same edges in the same order, with the same seed, always give the same summary.

@@ -47,6 +47,8 @@ pub fn Graph.groups(self) -> List<Id> {
 // The groups that this one has any edge to, which may include itself.
 pub fn Graph.partners(self, group: Id) -> List<Id> { @tally.rows[group].keys() }
 
+pub fn Graph.partner_count(self, group: Id) -> Size { @tally.rows[group].size }
+
 pub fn Graph.dense_partners(self, group: Id) -> List<Id> {
   @tally.rows[group].filter_map((other, edges) => {
     block = Block { edges, possible: @encoding.groups.possible_edges(group, other) }
@@ -271,7 +273,7 @@ fn Graph.heavier_first(self, g: Id, h: Id) -> (Id, Id) {
 
 // About how much work it takes to move this group into another.
 fn Graph.weight(self, group: Id) -> Int {
-  @encoding.groups.members[group].size + @tally.rows[group].size
+  @encoding.groups.members[group].size + @partner_count(group)
 }
 
 fn Graph.block(self, g: Id, h: Id) -> Block {

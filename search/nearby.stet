@@ -1,19 +1,22 @@
 // Finds merges by comparing each group with those that share a dense partner with it. No other
-// merge can save an entry, so this misses none unless a group has more such candidates than the
-// limit.
+// merge can save an entry, so this misses none if the limit is at least the number of groups.
 
 import random { Rng }
 
 import ../core/graph { Graph }
 import ../core/pairs { Id }
 
-// Merges groups until none can save an entry with one of its `limit` candidates.
+// Merges groups until none can save an entry with one of its `limit` candidates, or until it has
+// done the work of `limit` passes over the whole graph. It needs that bound because each merge may
+// lead to just one more, and a hub beside them is read again every time.
 pub fn merge_nearby(edit graph: Graph, limit: Size, edit rng: Rng) {
   claim graph.is_regrouping_of(old graph)
 
   var partners = List.filled(graph.encoding.node_count(), List<Id>())
   var pending = graph.groups()
-  while not pending.is_empty() {
+  var budget = min(limit, pending.size) * work_of_pass(graph, pending)
+  while not pending.is_empty() and budget > 0 {
+    budget -= work_of_pass(graph, pending)
     for group in pending { partners[group] = graph.dense_partners(group) }
     var merged = List<Id>()
     for group in pending {
@@ -30,6 +33,11 @@ pub fn merge_nearby(edit graph: Graph, limit: Size, edit rng: Rng) {
 
     pending = affected_groups(graph, merged)
   }
+}
+
+// A pass reads each of its groups, and all of their partners.
+fn work_of_pass(graph: Graph, groups: [Id]) -> Int {
+  groups.size + groups.sum(group => graph.partner_count(group))
 }
 
 // Many groups may each save an entry by joining this one, and none by joining each other. Taking

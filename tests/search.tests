@@ -79,6 +79,15 @@ test "with no search, the summary is the list of edges" {
   expect summary.saving() == Saving { edges: 12, links: 0, exceptions: 12 }
 }
 
+test "with a candidate for every node, no merge that would save an entry is left" (seed: Int) {
+  edges = sample(each(Shape.copying, Shape.profiles, Shape.uniform), 400)
+  var summary = Summary.of(edges, Search { rounds: 0, candidates: 1 << 56, seed })
+  nodes = summary.nodes()
+  for at, a in nodes {
+    for b in nodes[..at] { expect not summary.try_merge(a, b) }
+  }
+}
+
 type NodeCount = Int where 0 <= it <= 10
 type Tenths = Int where 1 <= it <= 9
 
@@ -97,7 +106,7 @@ test "a small graph is kept exactly, with no saving left" (
     }
   }
 
-  summary.merge_similar(Search { rounds: each(0, 20), seed })
+  summary.merge_similar(Search { rounds: each(0, 20), candidates: each(size, 32), seed })
   expect summary.expand().sorted() == model.edges.keys().filter(((a, b)) => a < b).sorted()
 
   model.labels = model.nodes().map(node => summary.group_of(node)?.min() else panic("no group"))
