@@ -35,11 +35,15 @@ data Crowd {
 
   // The number of leaves that hang from each member but the first.
   leaves: Size = 0,
+
+  // Which members are also joined to one further node. The pattern repeats.
+  pattern: List<Bool> = [false],
 }
 
 // Returns the graph with its leaves in groups, and its members still alone.
 fn Crowd.summary(self) -> Summary<Int> {
   var graph = Description<Int> { groups: [] }
+  further = add_group(edit graph, 1)
   hubs = List.filled_by(@hubs, _ => add_group(edit graph, 1))
 
   // Each hub has enough leaves of its own that it doesn't merge with another.
@@ -50,6 +54,7 @@ fn Crowd.summary(self) -> Summary<Int> {
   for at in 0..@members {
     member = add_group(edit graph, 1)
     for hub in hubs { graph.links.push((member, hub)) }
+    if @pattern[at % @pattern.size] { graph.links.push((member, further)) }
     if at > 0 and @leaves > 0 { graph.links.push((member, add_group(edit graph, @leaves))) }
   }
 
@@ -94,4 +99,9 @@ test "a search is quick on any crowd around a few hubs" (hubs: Few, leaves: Few,
 
   // A member saves an entry by joining the first one, unless it has more leaves than hubs.
   expect saved > 0 or leaves > crowd.hubs
+}
+
+test "a search is quick if half of a growing group have one more neighbor" {
+  crowd = Crowd { members: 6000, hubs: 12, pattern: [true, true, false, false] }
+  expect saved_in_time(crowd.summary(), Search {}) >= 5999 * 12
 }
