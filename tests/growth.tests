@@ -2,6 +2,7 @@
 // calls and loop passes, so it doesn't depend on the machine.
 
 import graphsummary { Description, Search, Summary }
+import random
 import tasks
 
 const time_per_edge = 10us
@@ -104,4 +105,11 @@ test "a search is quick on any crowd around a few hubs" (hubs: Few, leaves: Few,
 test "a search is quick if half of a growing group have one more neighbor" {
   crowd = Crowd { members: 6000, hubs: 12, pattern: [true, true, false, false] }
   expect saved_in_time(crowd.summary(), Search {}) >= 5999 * 12
+}
+
+test "a search is quick however a neighbor is spread over half of a crowd" (run: Few, seed: Int) {
+  var rng = random.new(seed), pattern = List.filled_by(2 * run + 6, at => at % 2 == 0)
+  rng.shuffle(edit pattern)
+  crowd = Crowd { members: 6000, hubs: 12, pattern }
+  expect saved_in_time(crowd.summary(), Search { ..short_search, rounds: 1, seed }) > 0
 }
