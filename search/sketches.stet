@@ -36,14 +36,34 @@ fn merge_round(edit graph: Graph, threshold: F64, salt: u64) {
 
   var sketches = graph.groups().filter_map(group => Sketch.of(graph, group, salt))
   sketches.sort_by(sketch => sketch.minima[..])
-  for at, sketch in sketches {
-    other = sketch.closest(sketches[at + 1..].first_items(window), threshold) else continue
+  for (first, second) in similar_pairs(sketches, threshold) {
+    (sketch, other) = (sketches[first], sketches[second])
     (g, h) = (graph.group_of(sketch.group), graph.group_of(other.group))
     wanted = threshold * F64(max(sketch.partner_count, other.partner_count))
     if g != h and graph.merge_saving(g, h) is some(saving) and F64(saving) >= wanted {
       graph.try_merge(g, h)
     }
   }
+}
+
+// Pairs the position of each sketch with that of its closest successor, in the order to merge them.
+//
+// Pairs that lead to the same last sketch make a run. Each run is finished before the next starts,
+// so that one side of a block is whole before the other merges. Within a run, groups merge in twos,
+// then in fours. If one grew by a node at a time, a pair could change form at every step, and have
+// all of its exceptions rewritten each time.
+fn similar_pairs(sketches: [Sketch], threshold: F64) -> List<(Int, Int)> {
+  var pairs = List<(Int, Int)>(), run_ends = List.filled_by(sketches.size, at => at)
+  for at, sketch in reverse sketches {
+    offset = sketch.closest(sketches[at + 1..].first_items(window), threshold) else continue
+    next = at + 1 + offset
+    pairs.push((at, next))
+    run_ends[at] = run_ends[next]
+  }
+
+  // The XOR of two positions is below 2^k if they're in the same aligned block of 2^k.
+  pairs.sort_by(((first, second)) => (run_ends[first], first ^ second))
+  pairs
 }
 
 // Returns none for a group with no dense partner, since no merge with it can save anything.
@@ -65,10 +85,10 @@ simd fn min_hashes(ids: [Id], salt: u64) -> [u32; hash_count] {
   minima
 }
 
-// Returns the most similar of the others, unless even that one is below the threshold.
-fn Sketch.closest(self, others: [Sketch], threshold: F64) -> Sketch? {
-  best = try others.min_by(other => -@agreements(other))
-  if F64(@agreements(best)) >= threshold * F64(hash_count) { best } else { none }
+// Returns the position of the most similar of the others, unless even that is below the threshold.
+fn Sketch.closest(self, others: [Sketch], threshold: F64) -> Int? {
+  best = try others.find_min_by(other => -@agreements(other))
+  if F64(@agreements(others[best])) >= threshold * F64(hash_count) { best } else { none }
 }
 
 fn Sketch.agreements(self, other: Sketch) -> Int {
