@@ -237,6 +237,8 @@ pub fn Summary.merge_similar(edit self, search: Search = Search {}) {
   }
 
   claim @saving().entries() <= (old self).saving().entries()
+  claim @saving().entries() < (old self).saving().entries() or @keeps_groups_of(old self)
+  claim terminates
 
   var rng = random.new(search.seed)
   merge_by_sketches(edit @graph, search.rounds, edit rng)

@@ -98,7 +98,7 @@ pub fn Encoding.add_node(edit self) -> Id {
 
 // Adds the edge if it's absent, and removes it if it's present.
 pub fn Encoding.toggle_edge(edit self, a: Id, b: Id) {
-  require a != b
+  proved require a != b
   claim identical(@groups, old @groups)
   claim every x: Id {
     every y: Id {
@@ -177,7 +177,7 @@ pub fn Encoding.merge(edit self, kept: Id, gone: Id) {
 // Links `target` to just the groups that `source` is linked to.
 fn Encoding.copy_links(edit self, source: Id, target: Id) {
   require source != target, source < @node_count(), target < @node_count()
-  require @links.has(source, target) == @links.has(source, source)
+  proved require @links.has(source, target) == @links.has(source, source)
   claim identical(@groups, old @groups)
   claim @has_same_edges(old self)
   claim every g: Id {

@@ -58,20 +58,23 @@ pub fn Graph.dense_partners(self, group: Id) -> List<Id> {
 
 pub spec fn Graph.entry_count(self) -> Int { @encoding.links.size + @encoding.exceptions.size }
 
-// Whether this has the same nodes and edges as `before`, in no more entries, and has split none of
-// its groups.
+// Whether this has the same nodes and edges as `before`, and has split none of its groups. It has
+// no more entries, and fewer if any groups have merged.
 pub spec fn Graph.is_regrouping_of(self, before: Graph) -> Bool {
   @encoding.node_count() == before.encoding.node_count()
     and @encoding.has_same_edges(before.encoding)
     and @encoding.groups.splits_no_group_of(before.encoding.groups)
     and @edge_count == before.edge_count
     and (not before.has_shortest_forms()
-      or (@has_shortest_forms() and @entry_count() <= before.entry_count()))
+      or (@has_shortest_forms()
+        and @entry_count() <= before.entry_count()
+        and (@entry_count() < before.entry_count()
+          or identical(@encoding.groups, before.encoding.groups))))
 }
 
 // Adds or removes an edge, and returns whether that changed the graph.
 pub fn Graph.set_edge(edit self, a: Id, b: Id, is_present: Bool) -> ignorable Bool {
-  require a != b
+  proved require a != b
   claim result == ((old @encoding).has_edge(a, b) != is_present)
   claim if not result { identical(self, old self) }
   claim identical(@encoding.groups, old @encoding.groups)
@@ -124,7 +127,7 @@ fn Graph.count_change(edit self, g: Id, h: Id, change: Int) {
 
 // Merges two groups if that lowers the number of entries, and returns whether it did.
 pub fn Graph.try_merge(edit self, g: Id, h: Id) -> ignorable Bool {
-  require g != h
+  proved require g != h
   claim @is_regrouping_of(old self)
   claim if (old self).has_shortest_forms() {
     result == ((old self).true_saving(g, h) > 0)
@@ -144,7 +147,7 @@ pub fn Graph.try_merge(edit self, g: Id, h: Id) -> ignorable Bool {
 // The number of entries that merging two groups would save, or none unless it would save some. It
 // takes time in proportion to the lighter group, so a hub is cheap to compare with.
 pub fn Graph.merge_saving(self, g: Id, h: Id) -> Int? {
-  require g != h
+  proved require g != h
   claim if result is some(saving) { saving > 0 }
   claim if @has_shortest_forms() { (result else 0) == max(@true_saving(g, h), 0) }
 

@@ -47,7 +47,7 @@ fn keep_growing(edit graph: Graph, partners: [List<Id>], group: Id, limit: Size,
   claim graph.is_regrouping_of(old graph)
 
   var wanted = 1
-  loop {
+  while wanted < partners.size {
     var others = candidates(graph, partners, group, wanted * limit, edit rng).into_list()
 
     // A regular order could tip one of the group's pairs into its other form at every merge.
@@ -72,6 +72,8 @@ fn candidates(
   limit: Size,
   edit rng: Rng,
 ) -> Set<Id> {
+  claim not result.has(group)
+
   var found = Set<Id>()
   for partner in partners[group].sorted_by(partner => partners[partner].size) {
     sharers = partners[partner]
@@ -92,6 +94,9 @@ fn candidates(
 }
 
 fn best_match(graph: Graph, group: Id, others: Set<Id>) -> Id? {
+  proved require not others.has(group)
+  claim if result is some(other) { others.has(other) }
+
   var best: Id? = none, best_saving = 0
   for other in others {
     if graph.merge_saving(group, other) is some(saving) and saving > best_saving {
