@@ -73,6 +73,7 @@ pub fn Summary.new() -> Summary<Node> {
 // Summarizes a graph. An edge that's given twice, in either direction, counts once.
 pub fn Summary.of(edges: [(Node, Node)], search: Search = Search {}) -> Summary<Node>
     fails SelfLoop {
+  claim terminates
   claim fails == edges.any(((a, b)) => a == b)
   claim if succeeds {
     every a: Node {

@@ -25,6 +25,7 @@ BadDescription is Shown {
 // Rebuilds a summary from its description, without expanding it or searching again. It keeps the
 // groups, and rewrites any pair of them that wasn't in its shorter form.
 pub fn Summary.restore(description: Description<Node>) -> Summary<Node> fails BadDescription {
+  claim terminates
   claim succeeds == description.is_valid()
   claim if succeeds { result.is_described_by(description) }
   claim if succeeds {
