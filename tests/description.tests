@@ -133,6 +133,32 @@ test "a summary comes back from JSON, and takes further edits" (seed: Int, edits
   expect restored.expand().is_empty()
 }
 
+test "a saved summary keeps its format" {
+  saved = `{"groups":[[1,2],[3,4],[5]],"links":[[0,1]],"missing":[[1,3]],"listed":[[4,5]]}`
+  summary = Summary.restore(json.decode_strict<Description<Int>>(saved))
+  expect summary.expand().sorted() == [(1, 4), (2, 3), (2, 4), (4, 5)]
+  expect json.encode(summary.describe()) == saved
+  expect json.decode_strict<Description<Int>>(saved.replace("missing", "mising")) fails json.Error {
+    ..,
+  }
+}
+
+// Puts a square with one diagonal through JSON.
+fn expect_round_trip<Node: Key + Copy + Owned + json.Json>(a: Node, b: Node, c: Node, d: Node) {
+  summary = Summary.of([(a, c), (a, d), (b, c), (b, d), (a, b)])
+  restored = Summary.restore(json.decode_strict<Description<Node>>(json.encode(summary.describe())))
+  expect restored.describe() == summary.describe()
+  expect restored.saving() == Saving { edges: 5, links: 1, exceptions: 1 }
+  expect restored.has_edge(b, a) and not restored.has_edge(c, d)
+}
+
+test "unusual nodes come back from JSON" {
+  expect_round_trip<Int>(Int.min_value(), Int.max_value(), 1 << 53, (1 << 53) + 1)
+  expect_round_trip<Text>("", "\"\n", "é", "e")
+  expect_round_trip<Int?>(none, 0, 1, 2)
+  expect_round_trip<List<Int>>([], [1], [1, 2], [2])
+}
+
 test "billions of edges are restored, queried and edited without being expanded" {
   everyone = List.filled_by(100_000, node => node)
   var summary = Summary.restore(Description { groups: [everyone], links: [(0, 0)] })
