@@ -5,7 +5,13 @@
 - **May a node link to itself?** Here it may not. Such an edge is refused, and never dropped
   silently, so "fully linked" inside one group means every two different members.
 - **Does "whenever that shortens the description" ask for every pair of groups to be tried?** That
-  takes quadratic time, which a large graph can't afford, so only likely pairs are tried.
+  takes quadratic time, which a large graph can't afford, so only likely pairs are tried, and the
+  search stops at a bound on its work even if a chain of merges isn't finished.
+- **Does a pair have to be in its shorter form after every single edit?** Here it is. So adding and
+  removing one edge of a half-full pair rewrites the whole pair each time, which takes about 0.1 s
+  for two groups of 1,000. Letting the form lag would make such edits cheap, and break rule 4.
+- **Should a search ever undo a merge?** The spec only speaks of merging, so here it doesn't. An
+  early merge can then block far better ones, and the saving can depend a lot on the seed.
 
 ## Rules that must always hold
 1. Expanding my summary gives exactly my current graph, whatever was edited or merged.

@@ -44,6 +44,9 @@ demo/main.stet is a longer example. Build it with `stet build demo/main.stet -o 
 An edge from a node to itself fails with `SelfLoop`. For a directed graph, with loops or without,
 give each node a source and a target, as in `((a, false), (b, true))` for an edge from a to b.
 
+Read a saved description with `json.decode_strict`. Plain `json.decode` skips a list whose name is
+damaged, and so gives another graph.
+
 Groups are never split. If many edits have worn the saving down, start again from
 `Summary.of(summary.expand())`, and add back any nodes that have no edges.
 
@@ -56,7 +59,7 @@ passes over the graph. To trade saving for time, pass `of` or `merge_similar` a
 limits, and if it's at least the number of nodes, no merge that would save an entry is left.
 
 bench/main.stet gave these times on one core, for generated graphs of about five million edges.
-The search holds the whole graph in memory, and the run peaked at 2.7 GB.
+The search holds the whole graph in memory, and the run peaked at 3 GB.
 
 | Graph | Saving | Time |
 |-|-:|-:|
@@ -67,7 +70,7 @@ The search holds the whole graph in memory, and the run peaked at 2.7 GB.
 
 `has_edge` takes constant time, and `neighbors` takes time in proportion to its answer plus the
 node's exceptions. An edit takes constant time unless it tips a pair of groups into its other form,
-which rewrites that pair's exceptions.
+which rewrites that pair's exceptions. `try_merge` does that too for each pair that it tips.
 
 ## What's proved and what's tested
 **Proved,** for nodes of type Int and for calls that return:
@@ -82,8 +85,9 @@ which rewrites that pair's exceptions.
 - **Size.** Each pair of groups is stored as a link exactly if that takes fewer entries than listing
   its edges. `saving` reports the real numbers: the edges that `expand` returns, and the links and
   exceptions that `describe` does. The links and exceptions never outnumber the edges.
-- **Merges.** `try_merge` accepts a merge exactly if it lowers the number of entries. In a graph that
-  has edges, every merge that a search makes lowers it too.
+- **Merges.** `try_merge` accepts a merge exactly if it lowers the number of entries. Every merge that
+  a search makes lowers it too.
+- **Ending.** `of`, `merge_similar` and `restore` never loop forever.
 - **Saving and loading.** `describe` returns a valid description with the summary's nodes, groups,
   links and edges. `restore` accepts exactly the valid descriptions, in whichever form, and its
   summary has their nodes, groups and edges. So a round trip is never refused, and loses none of
@@ -91,14 +95,15 @@ which rewrites that pair's exceptions.
 - **Misfits.** `misfits` returns the worst-fitting nodes in order, with their true counts, and
   leaves one out only for the limit.
 
-**Where the proofs stop.** They don't show that a call ends or that it can't panic. The code in
-core/ is the same for every type of node, but its mapping from your nodes to numbers is only proved
-for Int, and for Text in the calls that the demo makes. The round trip is proved as far as the
-`Description`, and not through JSON. No rule above relies on a check at run time.
+**Where the proofs stop.** They don't show how long a call takes, or that it can't panic: indexes and
+arithmetic are checked at run time. The code in core/ is the same for every type of node, but its
+mapping from your nodes to numbers is only proved for Int, and for Text in the calls that the demo
+makes. The round trip is proved as far as the `Description`, and not through JSON.
 
 **Only tested:**
-- That the search ends, finds planted groups, leaves no saving merge in a small graph, merges nothing
-  in a graph with no edges and gives the same groups for the same seed.
+- That the search finds planted groups, leaves no saving merge if it has a candidate for every node
+  and gives the same groups for the same seed.
+- That its work stays in proportion to the edges, on graphs that are built to slow it down.
 - Writing and reading JSON, the order of a description's lists, and which `BadDescription` a refusal
   gives.
 - The share that `fraction()` works out from the totals, and the messages.
