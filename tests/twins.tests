@@ -1,9 +1,9 @@
 // Checks that a search finds the groups that are plainly there.
 
 import graphsummary { Saving, Search, Summary }
-import random
+import random { Rng }
 
-import ../bench/samples { Edges }
+import ../bench/samples { Edges, sample }
 
 // Joins each of the first nodes to each of the second. Both ranges include their ends.
 fn block(first: (Int, Int), second: (Int, Int)) -> Edges {
@@ -82,4 +82,137 @@ test "two cliques that overlap take five entries" {
 test "the two ends of a missing edge still join their sides, though each side is all twins" {
   edges = block((0, 7), (8, 16)).filter(edge => edge != (2, 12)) + [(0, 1)]
   expect each_summary(edges).saving() == Saving { edges: 72, links: 1, exceptions: 2 }
+}
+
+// The number of pairs of groups that have any edge, if each node is in a group with its twins. It's
+// written from the definition, and calls none of the package's code.
+fn twin_count(edges: Edges) -> Int {
+  var neighbors = Map<Int, Set<Int>>()
+  for (a, b) in edges {
+    neighbors.get_or_insert(a, Set()).add(b)
+    neighbors.get_or_insert(b, Set()).add(a)
+  }
+
+  var firsts = List<Int>(), labels = Map<Int, Int>()
+  for a, around in neighbors {
+    twin = firsts.find_where(b => {
+      around.all(node => node == b or neighbors[b].has(node))
+        and neighbors[b].all(node => node == a or around.has(node))
+    })
+
+    labels[a] = twin else firsts.size
+    if twin is none { firsts.push(a) }
+  }
+
+  Set.of(edges.map(((a, b)) => (min(labels[a], labels[b]), max(labels[a], labels[b])))).size
+}
+
+expect twin_count(teams()) == 4 and twin_count(suppliers()) == 10
+expect twin_count(clique(0, 19) + clique(10, 29)) == 5 and twin_count([(5, 6)]) == 1
+
+// Draws a graph of roles with these numbers of members. Each pair of roles, and each role with
+// itself, has all of its edges or none.
+fn roles(sizes: [Int], density: F64, edit rng: Rng) -> Edges {
+  var edges = Edges()
+  for role, size in sizes {
+    members = (1000 * role, 1000 * role + size - 1)
+    if rng.chance(density) { edges.append(clique(members.0, members.1)) }
+    for other in 0..role {
+      if rng.chance(density) {
+        edges.append(block(members, (1000 * other, 1000 * other + sizes[other] - 1)))
+      }
+    }
+  }
+
+  edges
+}
+
+// Draws a graph of a few hubs, and of crowds that are each joined to some of them.
+fn crowds(hubs: Int, edit rng: Rng) -> Edges {
+  var edges = Edges()
+  for crowd in 1..=2 * hubs {
+    members = (1000 * crowd, 1000 * crowd + rng.below(40))
+    for hub in 0..hubs {
+      if hub == crowd % hubs or rng.chance(0.4) { edges.append(block((hub, hub), members)) }
+    }
+  }
+
+  edges
+}
+
+// Drops this many edges, and adds up to as many between the nodes that are left.
+fn add_noise(edit edges: Edges, count: Int, edit rng: Rng) {
+  for _ in 0..count {
+    if edges.size < 2 { return }
+    _ = edges.swap_remove(rng.below(edges.size))
+    (a, b) = (edges[rng.below(edges.size)].0, edges[rng.below(edges.size)].1)
+    if a != b { edges.push((a, b)) }
+  }
+}
+
+fn expect_within_twin_count(take edges: Edges, edit rng: Rng) {
+  rng.shuffle(edit edges)
+  most = twin_count(edges)
+  for rounds in [1, 2 + rng.below(4), 20] {
+    search = Search {
+      rounds,
+      candidates: if rng.chance(0.5) { 0 } else { 32 },
+      seed: rng.below(99),
+    }
+
+    expect Summary.of(edges, search).saving().entries() <= most
+  }
+}
+
+type Few = Int where 0 <= it <= 4
+
+test "roles that overlap never take more than their twin count" (noise: Few, seed: Int) {
+  var rng = random.new(seed)
+  for largest in [2, 4, 10] {
+    sizes = List.filled_by(3 + rng.below(8), _ => 1 + rng.below(largest))
+    var edges = roles(sizes, 0.2 + 0.6 * rng.float(), edit rng)
+    add_noise(edit edges, noise, edit rng)
+    expect_within_twin_count(edges, edit rng)
+  }
+}
+
+test "crowds around hubs never take more than their twin count" (hubs: Few, noise: Few, seed: Int) {
+  var rng = random.new(seed), edges = crowds(hubs + 2, edit rng)
+  add_noise(edit edges, noise, edit rng)
+  expect_within_twin_count(edges, edit rng)
+}
+
+test "no graph of five nodes takes more than its twin count" {
+  pairs = clique(0, 4)
+  for choice in 0..1 << pairs.size {
+    var edges = Edges()
+    for at, pair in pairs {
+      if (choice >> at) % 2 == 1 { edges.push(pair) }
+    }
+
+    saving = Summary.of(edges, Search { rounds: 1, candidates: 0 }).saving()
+    expect saving.entries() <= twin_count(edges)
+  }
+}
+
+// The twin count of a whole graph with noise is too high to show this.
+test "crowds keep to their own twin count beside a part that's noisy" (hubs: Few, seed: Int) {
+  var rng = random.new(seed)
+  edges = crowds(hubs + 2, edit rng)
+  noisy = sample(:cliques, 1000).map(((a, b)) => (-1 - a, -1 - b))
+  described = Summary.of(noisy + edges, Search { seed }).describe()
+  links = described.links.count(((g, _)) => described.groups[g][0] >= 0)
+  exceptions = (described.missing + described.listed).count(((a, _)) => a >= 0)
+  expect links + exceptions <= twin_count(edges)
+}
+
+test "crowds that are added to a summary with groups keep to their twin count" (
+  hubs: Few,
+  seed: Int,
+) {
+  var rng = random.new(seed), summary = Summary.of(block((-9, -5), (-4, -1)))
+  edges = crowds(hubs + 2, edit rng)
+  for (a, b) in edges { summary.add_edge(a, b) }
+  summary.merge_similar(Search { seed })
+  expect summary.saving().entries() <= 1 + twin_count(edges)
 }
