@@ -35,4 +35,14 @@ pub fn Block.joined(self, other: Block) -> Block {
   Block { edges: @edges + other.edges, possible: @possible + other.possible }
 }
 
+// The number of entries that joining two blocks saves, or minus those that it adds.
+pub fn Block.saving_with(self, other: Block) -> Int {
+  @entries() + other.entries() - @joined(other).entries()
+}
+
+// The block that this many copies of one become when they're joined.
+pub fn Block.times(self, count: Int) -> Block {
+  Block { edges: @edges * count, possible: @possible * count }
+}
+
 fn Block.linked_entries(self) -> Int { 1 + @possible - @edges }

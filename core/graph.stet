@@ -49,6 +49,11 @@ pub fn Graph.partners(self, group: Id) -> List<Id> { @tally.rows[group].keys() }
 
 pub fn Graph.partner_count(self, group: Id) -> Size { @tally.rows[group].size }
 
+// Each of a group's partners, with the number of edges that the two have.
+pub fn Graph.edge_counts(self, group: Id) -> List<(Id, Int)> {
+  @tally.rows[group].map((other, edges) => (other, edges))
+}
+
 pub fn Graph.dense_partners(self, group: Id) -> List<Id> {
   @tally.rows[group].filter_map((other, edges) => {
     block = Block { edges, possible: @encoding.groups.possible_edges(group, other) }
@@ -189,8 +194,7 @@ pub fn Graph.merge_saving(self, g: Id, h: Id) -> Int? {
 fn Graph.saving_toward(self, g: Id, h: Id, other: Id) -> Int {
   claim result == @saving_with(g, h, other)
 
-  (first, second) = (@block(g, other), @block(h, other))
-  first.entries() + second.entries() - first.joined(second).entries()
+  @block(g, other).saving_with(@block(h, other))
 }
 
 // Moves `gone` into `kept`.
@@ -279,7 +283,7 @@ fn Graph.weight(self, group: Id) -> Int {
   @encoding.groups.members[group].size + @partner_count(group)
 }
 
-fn Graph.block(self, g: Id, h: Id) -> Block {
+pub fn Graph.block(self, g: Id, h: Id) -> Block {
   claim result.edges == @tally.count(g, h) and result.possible == @room(g, h)
 
   Block { edges: @tally.get(g, h), possible: @encoding.groups.possible_edges(g, h) }

@@ -7,6 +7,7 @@ import splitmix
 
 import ../core/graph { Graph }
 import ../core/pairs { Id }
+import ./twins { Twins }
 
 const hash_count = 16
 
@@ -17,31 +18,40 @@ const window = 16
 // ends of a missing edge, since neither then saves an entry by joining its side.
 const first_threshold = 0.5
 
+// The number of rounds for which twins wait to be grouped. One round can miss a node that's nearly
+// their twin, but a round is slower while they wait.
+const waiting_rounds = 3
+
 // Two sketches agree at each position with a probability of their partners' Jaccard similarity.
 type Sketch { group: Id, partner_count: Int, minima: [u32; hash_count] }
 
 // Each round asks for less similarity than the last, so that a group's best matches come first.
+// If there's any round, lone nodes end up in no more entries than grouping their twins would take.
 pub fn merge_by_sketches(edit graph: Graph, rounds: Size, edit rng: Rng) {
   claim graph.is_regrouping_of(old graph)
 
+  if rounds == 0 { return }
+  var twins = Twins.of(graph)
   for round in 0..rounds {
     threshold = first_threshold * F64(rounds - round) / F64(rounds)
-    merge_round(edit graph, threshold, rng.next())
+    merge_round(edit graph, edit twins, threshold, rng.next())
+    if round + 1 == min(rounds, waiting_rounds) { twins.merge_all(edit graph) }
   }
 }
 
 // Makes the merges that save an entry for at least this share of both groups' dense partners.
-fn merge_round(edit graph: Graph, threshold: F64, salt: u64) {
+fn merge_round(edit graph: Graph, edit twins: Twins, threshold: F64, salt: u64) {
   claim graph.is_regrouping_of(old graph)
 
-  var sketches = graph.groups().filter_map(group => Sketch.of(graph, group, salt))
+  groups = twins.without_followers(graph.groups())
+  var sketches = groups.filter_map(group => Sketch.of(graph, twins, group, salt))
   sketches.sort_by(sketch => sketch.minima[..])
   for (first, second) in similar_pairs(sketches, threshold) {
     (sketch, other) = (sketches[first], sketches[second])
     (g, h) = (graph.group_of(sketch.group), graph.group_of(other.group))
     wanted = threshold * F64(max(sketch.partner_count, other.partner_count))
-    if g != h and graph.merge_saving(g, h) is some(saving) and F64(saving) >= wanted {
-      graph.try_merge(g, h)
+    if g != h and twins.merge_saving(graph, g, h) is some(saving) and F64(saving) >= wanted {
+      twins.try_merge(edit graph, g, h)
     }
   }
 }
@@ -67,10 +77,13 @@ fn similar_pairs(sketches: [Sketch], threshold: F64) -> List<(Int, Int)> {
 }
 
 // Returns none for a group with no dense partner, since no merge with it can save anything.
-fn Sketch.of(graph: Graph, group: Id, salt: u64) -> Sketch? {
+fn Sketch.of(graph: Graph, twins: Twins, group: Id, salt: u64) -> Sketch? {
   partners = graph.dense_partners(group)
   if partners.is_empty() { return none }
-  Sketch { group, partner_count: partners.size, minima: min_hashes(partners, salt) }
+
+  // A set of twins counts as one partner, as it does in a merge's saving.
+  partner_count = twins.without_followers(partners).size
+  Sketch { group, partner_count, minima: min_hashes(partners, salt) }
 }
 
 simd fn min_hashes(ids: [Id], salt: u64) -> [u32; hash_count] {
