@@ -216,3 +216,12 @@ test "crowds that are added to a summary with groups keep to their twin count" (
   summary.merge_similar(Search { seed })
   expect summary.saving().entries() <= 1 + twin_count(edges)
 }
+
+test "any block with a missing edge and a stray edge takes three entries" (seed: Int) {
+  var rng = random.new(seed)
+  var edges = block((0, 3 + rng.below(10)), (100, 103 + rng.below(10)))
+  _ = edges.swap_remove(rng.below(edges.size))
+  edges.push((rng.below(3), 3))
+  rng.shuffle(edit edges)
+  expect Summary.of(edges, Search { seed }).saving().entries() <= 3
+}
