@@ -34,6 +34,9 @@ data Crowd {
   members: Size,
   hubs: Size,
 
+  // The number of nodes in each member. Those of one node may be twins, which are grouped first.
+  member_size: Size = 1,
+
   // The number of leaves that hang from each member but the first.
   leaves: Size = 0,
 
@@ -41,7 +44,7 @@ data Crowd {
   pattern: List<Bool> = [false],
 }
 
-// Returns the graph with its leaves in groups, and its members still alone.
+// Returns the graph with its leaves in groups, and its members still apart.
 fn Crowd.summary(self) -> Summary<Int> {
   var graph = Description<Int> { groups: [] }
   further = add_group(edit graph, 1)
@@ -53,7 +56,7 @@ fn Crowd.summary(self) -> Summary<Int> {
   }
 
   for at in 0..@members {
-    member = add_group(edit graph, 1)
+    member = add_group(edit graph, @member_size)
     for hub in hubs { graph.links.push((member, hub)) }
     if @pattern[at % @pattern.size] { graph.links.push((member, further)) }
     if at > 0 and @leaves > 0 { graph.links.push((member, add_group(edit graph, @leaves))) }
@@ -103,13 +106,32 @@ test "a search is quick on any crowd around a few hubs" (hubs: Few, leaves: Few,
 }
 
 test "a search is quick if half of a growing group have one more neighbor" {
-  crowd = Crowd { members: 6000, hubs: 12, pattern: [true, true, false, false] }
-  expect saved_in_time(crowd.summary(), Search {}) >= 5999 * 12
+  crowd = Crowd {
+    members: 6000,
+    hubs: 12,
+    member_size: each(1, 2),
+    pattern: [true, true, false, false],
+  }
+
+  // One group for all the members saves this much. It lists each edge to the further node.
+  expect saved_in_time(crowd.summary(), Search {}) >= 5999 * 12 - 3000 * (crowd.member_size - 1)
 }
 
 test "a search is quick however a neighbor is spread over half of a crowd" (run: Few, seed: Int) {
   var rng = random.new(seed), pattern = List.filled_by(2 * run + 6, at => at % 2 == 0)
   rng.shuffle(edit pattern)
-  crowd = Crowd { members: 6000, hubs: 12, pattern }
+  crowd = Crowd { members: 6000, hubs: 12, member_size: 1 + rng.below(2), pattern }
   expect saved_in_time(crowd.summary(), Search { ..short_search, rounds: 1, seed }) > 0
+}
+
+test "a search is quick if twins wait while a crowd merges around them" {
+  // The hubs are twins, and so are the two leaves of each member.
+  var edges = List<(Int, Int)>()
+  for member in 1..=2000 {
+    for hub in 1..=12 { edges.push((member, -hub)) }
+    for leaf in [10_000 + member, 20_000 + member] { edges.push((member, leaf)) }
+  }
+
+  unsearched = Summary.of(edges, Search { rounds: 0, candidates: 0 })
+  expect saved_in_time(unsearched, Search { rounds: 3, candidates: 0 }) >= edges.size - 4000
 }
