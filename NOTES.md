@@ -1,30 +1,25 @@
 # Notes
 
 ## Open questions
-- **Are edges directed?** The spec doesn't say. Here they have no direction and no weight.
-- **May a node link to itself?** Here it may not. Such an edge is refused, and never dropped
-  silently, so "fully linked" inside one group means every two different members.
-- **Does "whenever that shortens the description" ask for every pair of groups to be tried?** That
-  takes quadratic time, which a large graph can't afford, so only likely pairs are tried, and the
-  search stops at a bound on its work even if a chain of merges isn't finished.
-- **Does a pair have to be in its shorter form after every single edit?** Here it is. So adding and
-  removing one edge of a half-full pair rewrites the whole pair each time, which takes about 0.1 s
-  for two groups of 1,000. Letting the form lag would make such edits cheap, and break rule 4.
-- **Should a search ever undo a merge?** The spec only speaks of merging, so here it doesn't. An
-  early merge can then block far better ones, and the saving can depend a lot on the seed.
+None.
 
 ## Rules that must always hold
 1. Expanding my summary gives exactly my current graph, whatever was edited or merged.
 2. An edit changes the edge that I named and no other. A refused edit changes nothing.
 3. A neighbor query gives each of the node's neighbors once, and nothing else.
-4. Each pair of groups is recorded in whichever form needs fewer entries.
+4. Each pair of groups is recorded in whichever form needs fewer entries, after every single edit.
 5. The links and exceptions never outnumber my graph's edges.
 6. A merge is accepted only if it lowers the number of links and exceptions.
 7. Each of my nodes is in exactly one group.
 8. The saving that I'm shown counts my real edges, links and exceptions.
 9. Describing my summary and restoring it gives me the same nodes, groups and edges.
+10. Unless I turn the rounds off, my new summary is never longer than what I'd get by just grouping
+    the twins.
+11. A search never splits a group that was there when I called it.
 
 ## Other rules
+- Edges have no weight, and "fully linked" inside one group means every two different members.
+- Twins stay apart if merging them saves nothing, as with two nodes that have no edges.
 - If both forms of a pair take the same number of entries, it's a plain list.
 - The saving counts links and exceptions only, and not the list of which node is in which group.
 - An edge that's given twice, in either direction, counts once.

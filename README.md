@@ -51,21 +51,28 @@ Groups are never split. If many edits have worn the saving down, start again fro
 `Summary.of(summary.expand())`, and add back any nodes that have no edges.
 
 ## The search and its cost
-The search is greedy, so it doesn't always find the shortest summary. It first sorts groups by
-MinHash sketches to bring similar ones together. Then it compares each group with up to 32 that
-share a neighbor with it, until none of those merges saves anything or it has done the work of 32
-passes over the graph. To trade saving for time, pass `of` or `merge_similar` a
-`Search { rounds: 20, candidates: 32, seed: 0 }` with other numbers. `candidates` sets both of those
-limits, and if it's at least the number of nodes, no merge that would save an entry is left.
+Two nodes are **twins** if they have exactly the same neighbors, leaving each other aside. Put each
+node in a group with its twins, and count the pairs of groups that have any edge, including a group
+with itself. That's the graph's **twin count**. `Summary.of` never gives more entries than that, for
+any order of the edges and any `Search` with at least one round. Nor does `merge_similar`, on a
+summary whose nodes are all still alone.
+
+Beyond that the search is greedy, so it doesn't always find the shortest summary. It first sorts
+groups by MinHash sketches to bring similar ones together, and groups the twins as it goes. Then it
+compares each group with up to 32 that share a neighbor with it, until none of those merges saves
+anything or it has done the work of 32 passes over the graph. To trade saving for time, pass `of` or
+`merge_similar` a `Search { rounds: 20, candidates: 32, seed: 0 }` with other numbers. `candidates`
+sets both of those limits, and if it's at least the number of nodes, no merge that would save an
+entry is left. With no rounds and no candidates, nothing is merged.
 
 bench/main.stet gave these times on one core, for generated graphs of about five million edges.
-The search holds the whole graph in memory, and the run peaked at 3 GB.
+The search holds the whole graph in memory, and the run peaked at 2.5 GB.
 
 | Graph | Saving | Time |
 |-|-:|-:|
-| Blocks with noise (90% planted) | 90% | 13 s |
-| Communities (75% planted) | 76% | 18 s |
-| Web pages that copy each other's links | 59% | 49 s |
+| Blocks with noise (90% planted) | 90% | 17 s |
+| Communities (75% planted) | 76% | 20 s |
+| Web pages that copy each other's links | 59% | 50 s |
 | Uniformly random | 7% | 69 s |
 
 `has_edge` takes constant time, and `neighbors` takes time in proportion to its answer plus the
@@ -101,6 +108,8 @@ mapping from your nodes to numbers is only proved for Int, and for Text in the c
 makes. The round trip is proved as far as the `Description`, and not through JSON.
 
 **Only tested:**
+- That a summary is no longer than the twin count. That's tried on drawn graphs with overlapping
+  roles and with hubs, and on every graph of five nodes.
 - That the search finds planted groups, leaves no saving merge if it has a candidate for every node
   and gives the same groups for the same seed.
 - That its work stays in proportion to the edges, on graphs that are built to slow it down.

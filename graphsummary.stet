@@ -22,7 +22,9 @@ pub type Summary<Node: Key + Copy + Owned> { names: Set<Node>, graph: Graph }
 
 // How hard to look for merges. This affects only the time taken and the size of the summary.
 pub data Search {
-  // The number of passes that look across the whole graph for groups with similar neighbors.
+  // The number of passes that look across the whole graph for groups with similar neighbors. With
+  // at least one, a new summary has no more entries than grouping the nodes that have exactly the
+  // same neighbors would give.
   rounds: Size = 20,
 
   // The number of groups that each is then compared with, among those that share a neighbor with
