@@ -7,7 +7,8 @@ None.
 1. Expanding my summary gives exactly my current graph, whatever was edited or merged.
 2. An edit changes the edge that I named and no other. A refused edit changes nothing.
 3. A neighbor query gives each of the node's neighbors once, and nothing else.
-4. Each pair of groups is recorded in whichever form needs fewer entries, after every single edit.
+4. Each pair of groups is recorded in whichever form needs fewer entries, after every single edit,
+   move or removal.
 5. The links and exceptions never outnumber my graph's edges.
 6. A merge is accepted only if it lowers the number of links and exceptions.
 7. Each of my nodes is in exactly one group.
@@ -15,7 +16,12 @@ None.
 9. Describing my summary and restoring it gives me the same nodes, groups and edges.
 10. Unless I turn the rounds off, my new summary is never longer than what I'd get by just grouping
     the twins.
-11. A search never splits a group that was there when I called it.
+11. A search for merges never splits a group that was there when I called it.
+12. Moving and regrouping never change my nodes, their order or my edges.
+13. A move is made exactly if it lowers the number of entries, and only the nodes that it names
+    change group. A refused move changes nothing.
+14. The moves that I'm shown are exactly what happened to my groups.
+15. Removing a node takes away that node and its edges, and nothing else.
 
 ## Other rules
 - Edges have no weight, and "fully linked" inside one group means every two different members.
@@ -25,6 +31,8 @@ None.
 - An edge that's given twice, in either direction, counts once.
 - Adding an edge adds any node that's new, in a group of its own. Removing one keeps its nodes.
 - An edit never moves a node to another group.
+- Moving a whole group to a new group is refused, since it saves nothing.
+- A node that's removed and added again is a new node: alone, last in order and with no edges.
 - A node that's alone in its group, or is in no exception, is never a misfit. Of two misfits that
   tie, the one that was added first comes first.
 - The same edges in the same order, with the same `Search`, give the same summary.
