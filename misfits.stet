@@ -1,4 +1,4 @@
-// Finds the nodes that their groups' links describe worst.
+// Finds the nodes that their groups' links describe worst, and says what the links get wrong.
 
 part of graphsummary
 
@@ -31,6 +31,32 @@ pub fn Summary.misfits(self, limit: Size) -> List<Misfit<Node>> {
 
   ranked = ranked_misfits(@graph.encoding)
   ranked.first_items(limit).map(node => @misfit(node))
+}
+
+// The nodes that a node's links imply but that it has no edge to, and its neighbors that no link
+// implies.
+pub data Explanation<Node: Owned> { missing: List<Node>, listed: List<Node> }
+
+// Returns a node's exceptions in no particular order, or none if the graph has no such node.
+pub fn Summary.explain(self, node: Node) -> Explanation<Node>? {
+  claim (result is not none) == @has_node(node)
+  claim if result is some(found) {
+    every other: Node {
+      found.missing.has(other) == (@is_covered(node, other) and not @has_edge(node, other))
+        and found.listed.has(other) == (@has_edge(node, other) and not @is_covered(node, other))
+    }
+  }
+
+  claim if result is some(found) {
+    found.missing.all_distinct(other => other) and found.listed.all_distinct(other => other)
+  }
+
+  id = try @id_of(node)
+  others = @graph.encoding.exceptions.rows[id].keys()
+  Explanation {
+    missing: @names_of(others.filter(other => @graph.encoding.is_covered(id, other))),
+    listed: @names_of(others.filter(other => not @graph.encoding.is_covered(id, other))),
+  }
 }
 
 fn Summary.misfit(self, node: Id) -> Misfit<Node> {

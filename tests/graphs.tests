@@ -3,6 +3,30 @@
 import graphsummary { Search, Summary }
 import random
 
+// The numbers from `first` to `last`, including both.
+pub fn span(first: Int, last: Int) -> List<Int> {
+  List.filled_by(last - first + 1, at => first + at)
+}
+
+// An edge from each node on the left to each on the right.
+pub fn all_edges(left: [Int], right: [Int]) -> List<(Int, Int)> {
+  left.flat_map(a => right.map(b => (a, b)))
+}
+
+// Replaces all of a node's edges.
+pub fn rewire(edit summary: Summary<Int>, node: Int, neighbors: [Int]) {
+  for other in summary.neighbors(node) else [] { summary.remove_edge(node, other) }
+  for other in neighbors { summary.add_edge(node, other) }
+}
+
+// Two teams with three systems each. Node 3 is still in the first, but has the second's systems.
+pub fn changed_team() -> Summary<Int> {
+  edges = all_edges(span(1, 3), span(11, 13)) + all_edges(span(4, 6), span(14, 16))
+  var summary = Summary.of(edges)
+  rewire(edit summary, 3, span(14, 16))
+  summary
+}
+
 // Summarizes a few dense blocks, and then edits them at random, with an occasional search.
 pub fn edited_summary(seed: Int, edits: u8) -> Summary<Int> {
   var rng = random.new(seed), edges = List<(Int, Int)>()

@@ -1,6 +1,6 @@
-import graphsummary { Description, Misfit, Summary }
+import graphsummary { Description, Explanation, Misfit, Summary }
 
-import ./graphs { edited_summary }
+import ./graphs { changed_team, edited_summary }
 
 test "the node that strays furthest comes first, and a lone node never appears" {
   groups: List<List<Int>> = [[1, 2, 3], [4, 5, 6, 7], [8]]
@@ -30,4 +30,27 @@ test "misfits are ranked by the exceptions in the description" (seed: Int, edits
 
   ranked = counted.filter(fit => fit.missing + fit.listed > 0).sorted_by(fit => -fit.exceptions())
   expect summary.misfits(limit) == ranked.first_items(limit)
+}
+
+test "a node is explained by the edges that it lacks, and those that no link implies" {
+  summary = changed_team()
+  expect summary.saving().entries() == 8
+  expect summary.explain(3)?.missing.sorted() == [11, 12, 13]
+  expect summary.explain(3)?.listed.sorted() == [14, 15, 16]
+  expect summary.explain(11) == Explanation { missing: [3], listed: [] }
+  expect summary.explain(1) == Explanation { missing: [], listed: [] }
+  expect summary.explain(99) is none
+}
+
+fn other_ends(edges: [(Int, Int)], node: Int) -> List<Int> {
+  edges.filter(((a, b)) => a == node or b == node).map(((a, b)) => a + b - node).sorted()
+}
+
+test "any node, alone or not, is explained by its exceptions" (seed: Int, edits: u8) {
+  summary = edited_summary(seed, edits)
+  description = summary.describe()
+  for node in summary.nodes() {
+    expect summary.explain(node)?.missing.sorted() == other_ends(description.missing, node)
+    expect summary.explain(node)?.listed.sorted() == other_ends(description.listed, node)
+  }
 }
