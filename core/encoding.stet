@@ -174,6 +174,28 @@ pub fn Encoding.merge(edit self, kept: Id, gone: Id) {
   }
 }
 
+// Moves some of a group's members into a new group that has the same links, and returns its id.
+pub fn Encoding.split(edit self, group: Id, nodes: [Id]) -> Id {
+  require group < @node_count(), 0 < nodes.size < @groups.members[group].size
+  proved require @groups.are_members(nodes, group)
+  claim @groups.has_split(old @groups, group, nodes, result)
+  claim @has_same_edges(old self)
+  claim every g: Id {
+    every h: Id {
+      g == result or h == result or @links.has(g, h) == (old @links).has(g, h)
+    }
+  }
+
+  claim every other: Id { @links.has(result, other) == @links.has(group, other) }
+
+  // The new group is linked while it's still empty, so no exception changes.
+  fresh = @groups.next_group()
+  @set_link(fresh, group, @links.has(group, group))
+  @copy_links(group, fresh)
+  @groups.split(group, nodes, fresh)
+  fresh
+}
+
 // Links `target` to just the groups that `source` is linked to.
 fn Encoding.copy_links(edit self, source: Id, target: Id) {
   require source != target, source < @node_count(), target < @node_count()

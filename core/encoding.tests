@@ -1,9 +1,14 @@
 const node_count = 6
 
 type Small = Id where it < node_count
-type Step = toggle(Small, Small) | link(Small, Small, Bool) | merge(Small, Small)
 
-test "no choice of links or merges changes the edges" (steps: List<Step>) {
+type Step =
+  | toggle(Small, Small)
+  | link(Small, Small, Bool)
+  | merge(Small, Small)
+  | split(List<Small>)
+
+test "no choice of links, merges or splits changes the edges" (steps: List<Step>) {
   var encoding = Encoding(), matrix = [[false; node_count]; node_count]
   ids = List.filled_by(node_count, _ => encoding.add_node())
   for step in steps {
@@ -16,6 +21,11 @@ test "no choice of links or merges changes the edges" (steps: List<Step>) {
       }
       :link(a, b, is_linked) => encoding.set_link(group_of[a], group_of[b], is_linked)
       :merge(a, b) => if group_of[a] != group_of[b] { encoding.merge(group_of[a], group_of[b]) }
+      :split(named) => if named.first() is some(first) {
+        group = group_of[first]
+        nodes = ids.filter(id => group_of[id] == group and named.any(node => node == id))
+        if nodes.size < encoding.groups.members[group].size { _ = encoding.split(group, nodes) }
+      }
     }
 
     for a in ids {

@@ -35,10 +35,12 @@ pub fn Graph.add_node(edit self) -> Id {
   node
 }
 
-// A group's id is that of one of its members, so this also finds where a merged group went.
 pub fn Graph.group_of(self, node: Id) -> Id { @encoding.groups.group_of[node] }
 
-pub fn Graph.has_group(self, group: Id) -> Bool { @group_of(group) == group }
+// The group that this one has been merged into, or itself if it still has members.
+pub fn Graph.successor(self, group: Id) -> Id { @encoding.groups.successor(group) }
+
+pub fn Graph.has_group(self, group: Id) -> Bool { @successor(group) == group }
 
 pub fn Graph.groups(self) -> List<Id> {
   List.filled_by(@encoding.node_count(), at => Id(at)).filter(id => @has_group(id))

@@ -3,8 +3,18 @@
 import ./pairs { Id, is_same_pair }
 
 // Each node starts alone, in a group with the node's own id. A group that's merged into another is
-// left empty, so ids never shift.
-pub type Partition { pub readonly group_of: List<Id>, pub readonly members: List<List<Id>> }
+// left empty, so ids never shift, and a later split may use its id again.
+pub type Partition {
+  pub readonly group_of: List<Id> = [],
+  pub readonly members: List<List<Id>> = [],
+
+  // Where each node is among its group's members, so that it can leave without a search.
+  positions: List<u32> = [],
+
+  // One member of each group. An empty group keeps the one that it last had.
+  anchors: List<Id> = [],
+  empty_groups: List<Id> = [],
+}
   claim @members.size == @group_of.size and @group_of.size <= 1 << 32
 
   // Each node is listed in its own group, in no other, and only once.
@@ -18,7 +28,10 @@ pub type Partition { pub readonly group_of: List<Id>, pub readonly members: List
   }
   claim every nodes in @members { nodes.all_distinct(node => node) }
 
-pub fn Partition.new() -> Partition { Partition { group_of: [], members: [] } }
+pub fn Partition.new() -> Partition { Partition {} }
+
+// The group that this one has been merged into, or itself if it still has members.
+pub fn Partition.successor(self, group: Id) -> Id { @group_of[@anchors[group]] }
 
 pub spec fn Partition.members_of(self, group: Id) -> [Id] {
   if group < @members.size { @members[group] } else { [] }
@@ -59,6 +72,8 @@ pub fn Partition.add_node(edit self) -> Id {
   node = Id(@group_of.size)
   @group_of.push(node)
   @members.push([node])
+  @positions.push(0)
+  @anchors.push(node)
   node
 }
 
@@ -73,7 +88,9 @@ pub fn Partition.merge(edit self, kept: Id, gone: Id) {
 
   moved = replace(edit @members[gone], [])
   for node in moved { @group_of[node] = kept }
+  for at, node in moved { @positions[node] = u32(@members[kept].size + at) }
   @members[kept].extend(moved)
+  @empty_groups.push(gone)
 }
 
 pub spec fn Partition.has_merged(self, before: Partition, kept: Id, gone: Id) -> Bool {
@@ -82,6 +99,62 @@ pub spec fn Partition.has_merged(self, before: Partition, kept: Id, gone: Id) ->
     and @members[gone].size == 0
     and every group, nodes in @members {
       group == kept or group == gone or nodes == before.members[group]
+    }
+}
+
+// The id that the next split will give its new group.
+pub fn Partition.next_group(self) -> Id {
+  claim result < @members.size and @members[result].size == 0
+
+  group = @empty_groups.last() else panic("a group of several nodes leaves some id unused")
+  if not @members[group].is_empty() { panic("an unused id has no members") }
+  group
+}
+
+// Moves some of a group's members, but not all, into the empty group `fresh`.
+pub fn Partition.split(edit self, group: Id, nodes: [Id], fresh: Id) {
+  require fresh == @next_group(), 0 < nodes.size < @members[group].size
+  proved require @are_members(nodes, group)
+  claim @has_split(old self, group, nodes, fresh)
+
+  for at, node in nodes {
+    remove_member(edit @members[group], edit @positions, node)
+    @group_of[node] = fresh
+    @positions[node] = u32(at)
+  }
+
+  @members[fresh] = copy nodes
+  @anchors[fresh] = nodes[0]
+  @anchors[group] = @members[group][0]
+  _ = @empty_groups.pop()
+}
+
+fn remove_member(edit members: List<Id>, edit positions: List<u32>, node: Id) {
+  at = positions[node]
+  if members.swap_remove(at) != node { panic("each node's position is kept up to date") }
+  if members.get(at) is some(moved) { positions[moved] = at }
+}
+
+// Whether these are different nodes, and are all in the group.
+pub spec fn Partition.are_members(self, nodes: [Id], group: Id) -> Bool {
+  nodes.all_distinct(node => node) and every node in nodes { @is_in(node, group) }
+}
+
+pub spec fn Partition.has_split(
+  self,
+  before: Partition,
+  group: Id,
+  nodes: [Id],
+  fresh: Id,
+) -> Bool {
+  group != fresh
+    and max(group, fresh) < @members.size == before.members.size
+    and before.members[fresh].size == 0
+    and @members[fresh] == nodes
+    and @members[group].size == before.members[group].size - nodes.size
+    and (every g, members in @members { g == group or g == fresh or members == before.members[g] })
+    and every node, g in before.group_of {
+      @group_of[node] == if nodes.has(Id(node)) { fresh } else { g }
     }
 }
 

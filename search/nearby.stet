@@ -27,7 +27,7 @@ pub fn merge_nearby(edit graph: Graph, limit: Size, edit rng: Rng) {
       }
     }
 
-    for group in groups_of(graph, merged) {
+    for group in successors(graph, merged) {
       keep_growing(edit graph, partners, group, limit, edit rng)
     }
 
@@ -54,7 +54,7 @@ fn keep_growing(edit graph: Graph, partners: [List<Id>], group: Id, limit: Size,
     rng.shuffle(edit others)
     var taken = 0
     for other in others {
-      (g, h) = (graph.group_of(group), graph.group_of(other))
+      (g, h) = (graph.successor(group), graph.successor(other))
       if g != h and graph.try_merge(g, h) { taken += 1 }
     }
 
@@ -85,7 +85,7 @@ fn candidates(
       if found.size == limit { return found }
 
       // The list may name a group that has since been merged into another.
-      other = graph.group_of(sharers[(start + step) % sharers.size])
+      other = graph.successor(sharers[(start + step) % sharers.size])
       if other != group { found.add(other) }
     }
   }
@@ -109,12 +109,12 @@ fn best_match(graph: Graph, group: Id, others: Set<Id>) -> Id? {
 
 // A merge changes what other merges would save only for the new group and those it has edges to.
 fn affected_groups(graph: Graph, merged: [Id]) -> List<Id> {
-  grown = groups_of(graph, merged)
+  grown = successors(graph, merged)
   var affected = copy grown
   for group in grown { affected.extend(graph.partners(group)) }
   affected.into_list()
 }
 
-fn groups_of(graph: Graph, nodes: [Id]) -> Set<Id> {
-  Set.of(nodes.map(node => graph.group_of(node)))
+fn successors(graph: Graph, groups: [Id]) -> Set<Id> {
+  Set.of(groups.map(group => graph.successor(group)))
 }

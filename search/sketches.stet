@@ -48,7 +48,7 @@ fn merge_round(edit graph: Graph, edit twins: Twins, threshold: F64, salt: u64) 
   sketches.sort_by(sketch => sketch.minima[..])
   for (first, second) in similar_pairs(sketches, threshold) {
     (sketch, other) = (sketches[first], sketches[second])
-    (g, h) = (graph.group_of(sketch.group), graph.group_of(other.group))
+    (g, h) = (graph.successor(sketch.group), graph.successor(other.group))
     wanted = threshold * F64(max(sketch.partner_count, other.partner_count))
     if g != h and twins.merge_saving(graph, g, h) is some(saving) and F64(saving) >= wanted {
       twins.try_merge(edit graph, g, h)
