@@ -35,6 +35,11 @@ pub fn Block.joined(self, other: Block) -> Block {
   Block { edges: @edges + other.edges, possible: @possible + other.possible }
 }
 
+// What's left of a block once a split has taken this part away.
+pub fn Block.without(self, part: Block) -> Block {
+  Block { edges: @edges - part.edges, possible: @possible - part.possible }
+}
+
 // The number of entries that joining two blocks saves, or minus those that it adds.
 pub fn Block.saving_with(self, other: Block) -> Int {
   @entries() + other.entries() - @joined(other).entries()

@@ -1,7 +1,7 @@
 // A summarized graph of numbered nodes. It keeps each pair of groups in its shorter form, and
-// merges groups only if that saves entries.
+// merges groups or moves nodes only if that saves entries.
 
-part forms, savings, totals
+part forms, moves, savings, totals
 
 import ./cost { Block }
 import ./counting {
@@ -11,6 +11,7 @@ import ./counting {
 import ./encoding { Encoding, same_edges_keep_count }
 import ./grouping { pair_sum_by_groups }
 import ./pairs { Id, is_same_pair, size_is_count }
+import ./subgroup { Subgroup }
 import ./sums {
   cross_sum, ids, pair_sum, pair_sum_changed, pair_sum_le, pair_sum_of_both, pair_sum_of_two,
 }
@@ -219,6 +220,13 @@ pub fn Graph.merge(edit self, kept: Id, gone: Id) {
   claim if (old self).has_shortest_forms() {
     @entry_count() == (old self).entry_count() - (old self).true_saving(kept, gone)
   }
+
+  @join(kept, gone)
+}
+
+// Moves `gone` into `kept`, whatever that costs, since a move may have saved more by its split.
+fn Graph.join(edit self, kept: Id, gone: Id) {
+  require kept != gone, kept < @encoding.node_count(), gone < @encoding.node_count()
 
   @link_as_merged(kept, gone)
   @encoding.merge(kept, gone)

@@ -1,9 +1,11 @@
+import random
+
 import ./model { Model }
 
 const node_count = 7
 
 type Small = Id where it < node_count
-type Step = set_edge(Small, Small, Bool) | merge(Small, Small)
+type Step = set_edge(Small, Small, Bool) | merge(Small, Small) | move(List<Small>, Small?)
 
 fn Encoding.entry_count(self) -> Int { @links.size + @exceptions.size }
 
@@ -40,6 +42,41 @@ fn Both.merge(edit self, a: Id, b: Id) {
   if saving > 0 { @model = merged }
 }
 
+fn Both.move(edit self, nodes: [Id], to: Id?) {
+  is_one_group = Set.of(nodes.map(node => @model.labels[node])).size == 1
+  moved = @model.moved(nodes, to)
+  saving = if is_one_group { @model.entry_count() - moved.entry_count() } else { 0 }
+  group = to.map(node => @graph.group_of(node))
+  departure = @graph.departure(Set.of(nodes))
+  expect (departure is not none) == is_one_group
+  if departure is some(found) {
+    expect @graph.move_saving(found, group) == if saving > 0 { some(saving) } else { none }
+  }
+
+  expect @graph.try_move(Set.of(nodes), group) == (saving > 0)
+  if saving > 0 { @model = moved }
+}
+
+// Puts the nodes in up to three groups at random, and then gives each pair of groups a density.
+fn Both.worn(size: Size, edit rng: random.Rng) -> Both {
+  var both = Both(size, 0)
+  for node in both.model.nodes()[3..] {
+    leader = Id(rng.below(3))
+    both.graph.merge(leader, node)
+    both.model = both.model.merged(leader, node)
+  }
+
+  densities = List.filled_by(6, _ => rng.float())
+  for a in both.model.nodes() {
+    for b in 0..a {
+      (g, h) = (both.model.labels[a], both.model.labels[b])
+      both.set_edge(a, Id(b), rng.chance(densities[max(g, h) * (max(g, h) + 1) / 2 + min(g, h)]))
+    }
+  }
+
+  both
+}
+
 fn Both.expect_agreement(self) {
   encoding = @graph.encoding
   expect @graph.edge_count == @model.edges.size / 2
@@ -55,12 +92,13 @@ fn Both.expect_agreement(self) {
   }
 }
 
-test "edits and merges agree with the model" (bits: u32, is_dense: Bool, steps: List<Step>) {
+test "edits, merges and moves agree with the model" (bits: u32, is_dense: Bool, steps: List<Step>) {
   var both = Both(node_count, if is_dense { ~bits } else { bits })
   for step in steps {
     match step {
       :set_edge(a, b, is_present) => both.set_edge(a, b, is_present)
       :merge(a, b) => both.merge(a, b)
+      :move(nodes, to) => both.move(nodes.map(node => Id(node)), to)
     }
 
     both.expect_agreement()
@@ -89,4 +127,14 @@ test "a clique changes form as it's emptied and filled again" {
   }
 
   expect both.graph.encoding.entry_count() == 1
+}
+
+test "moves out of worn groups agree with the model" (seed: Int) {
+  var rng = random.new(seed), both = Both.worn(11, edit rng)
+  for _ in 0..12 {
+    label = both.model.labels[rng.below(11)]
+    nodes = both.model.nodes().filter(node => both.model.labels[node] == label and rng.chance(0.5))
+    both.move(nodes, if rng.chance(0.3) { none } else { some(Id(rng.below(11))) })
+    both.expect_agreement()
+  }
 }

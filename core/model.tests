@@ -52,3 +52,12 @@ pub fn Model.merged(self, a: u32, b: u32) -> Model {
     labels: @labels.map(label => if label == @labels[b] { @labels[a] } else { label }),
   }
 }
+
+// The same graph, with these nodes in the group of `to`, or in a new one if that's none.
+pub fn Model.moved(self, nodes: [u32], to: u32?) -> Model {
+  label = if to is some(node) { @labels[node] } else { (@labels.max() else 0) + 1 }
+  Model {
+    ..self,
+    labels: @nodes().map(node => if nodes.has(node) { label } else { @labels[node] }),
+  }
+}

@@ -60,6 +60,17 @@ pub fn Tally.merge(edit self, kept: Id, gone: Id) {
   }
 }
 
+// Counts some edges of `group` as edges of `fresh`: those with each other group or with what's left
+// of `group`, and those inside `fresh`.
+pub fn Tally.split(edit self, group: Id, fresh: Id, outside: Map<Id, Int>, inside: Int) {
+  @add(group, group, -inside)
+  @add(fresh, fresh, inside)
+  for other, edges in outside {
+    @add(group, other, -edges)
+    @add(fresh, other, edges)
+  }
+}
+
 pub fn Tally.shrink_to_fit(edit self) {
   claim @has_same_counts(old self)
 
