@@ -4,7 +4,7 @@
 
 pub module
 
-part description, meaning, misfits, restore
+part description, meaning, misfits, regroup, restore
 
 import json { Json }
 import random

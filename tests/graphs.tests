@@ -27,6 +27,13 @@ pub fn changed_team() -> Summary<Int> {
   summary
 }
 
+// One team of ten, of whom 0 to 3 have been given one more system.
+pub fn team_with_extra_system() -> Summary<Int> {
+  var summary = Summary.of(all_edges(span(0, 9), span(100, 103)))
+  for node in 0..=3 { summary.add_edge(node, 200) }
+  summary
+}
+
 // Summarizes a few dense blocks, and then edits them at random, with an occasional search.
 pub fn edited_summary(seed: Int, edits: u8) -> Summary<Int> {
   var rng = random.new(seed), edges = List<(Int, Int)>()
