@@ -13,6 +13,7 @@ import ./core/fit { exceptions_are_counted, listed_at, missing_at, ranked_misfit
 import ./core/graph { Graph, entries_are_within_edges, linked_groups_have_members }
 import ./core/pairs { Id, has_no_repeats, has_pair }
 import ./search/nearby { merge_nearby }
+import ./search/regrouping { make_moves }
 import ./search/sketches { merge_by_sketches }
 
 // A node can be of any type that a Set can hold. Its position in `names` is its id in `graph`.

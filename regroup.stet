@@ -16,6 +16,38 @@ pub fn Summary.try_move(edit self, nodes: [Node], destination: Destination<Node>
   }
 }
 
+// A move that was made, and how many fewer entries there were after it.
+pub data Move<Node: Owned> { nodes: List<Node>, destination: Destination<Node>, entries_saved: Int }
+
+// Looks for single nodes, sets of twins within a group and whole groups that would save entries by
+// moving. It makes those moves, and returns them in order.
+pub fn Summary.regroup(edit self, search: Search = Search {}) -> ignorable List<Move<Node>> {
+  var moves = List<Move<Node>>()
+  for (nodes, destination) in @plan_moves(search) {
+    entries = @saving().entries()
+    if not @try_move(nodes, destination) { panic("a move saves as much here as in the copy") }
+    moves.push(Move { nodes, destination, entries_saved: entries - @saving().entries() })
+  }
+
+  moves
+}
+
+// Searches a restored copy, so the moves depend on the description alone, and not on its history.
+fn Summary.plan_moves(self, search: Search) -> List<(List<Node>, Destination<Node>)> {
+  if search.rounds == 0 and search.candidates == 0 { return [] }
+  Summary { names, graph } = Summary.restore(@describe()) catch _ {
+    panic("a summary's own description is valid")
+  }
+
+  var trial = graph, rng = random.new(search.seed)
+  make_moves(edit trial, search.rounds, search.candidates, edit rng).map(
+    move => (
+      move.nodes.map(id => names.key_at(id)),
+      if move.to is some(id) { Destination.group_of(names.key_at(id)) } else { :new_group },
+    )
+  )
+}
+
 // Returns none if any of the nodes is unknown.
 fn Summary.ids_of(self, nodes: [Node]) -> Set<Id>? {
   var ids = Set<Id>()

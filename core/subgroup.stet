@@ -55,3 +55,7 @@ pub fn Subgroup.block(self, encoding: Encoding, other: Id) -> Block {
   size = if other == @group { @rest_size } else { encoding.groups.members[other].size }
   Block { edges: @edges.get(other) else 0, possible: @nodes.size * size }
 }
+
+pub fn Subgroup.dense_partners(self, encoding: Encoding) -> List<Id> {
+  @edges.keys().filter(other => @block(encoding, other).is_dense())
+}

@@ -21,7 +21,7 @@ pub fn merge_nearby(edit graph: Graph, limit: Size, edit rng: Rng) {
     var merged = List<Id>()
     for group in pending {
       if not graph.has_group(group) { continue }
-      others = candidates(graph, partners, group, limit, edit rng)
+      others = candidates(graph, partners, group, partners[group], limit, edit rng)
       if best_match(graph, group, others) is some(best) and graph.try_merge(group, best) {
         merged.push(group)
       }
@@ -48,7 +48,8 @@ fn keep_growing(edit graph: Graph, partners: [List<Id>], group: Id, limit: Size,
 
   var wanted = 1
   while wanted < partners.size {
-    var others = candidates(graph, partners, group, wanted * limit, edit rng).into_list()
+    var others =
+      candidates(graph, partners, group, partners[group], wanted * limit, edit rng).into_list()
 
     // A regular order could tip one of the group's pairs into its other form at every merge.
     rng.shuffle(edit others)
@@ -63,19 +64,20 @@ fn keep_growing(edit graph: Graph, partners: [List<Id>], group: Id, limit: Size,
   }
 }
 
-// Returns up to `limit` groups that share a partner with this one. Rare partners come first, since
-// sharing a hub says little.
-fn candidates(
+// Returns up to `limit` groups other than this one that have one of the `wanted` partners. Rare
+// partners come first, since sharing a hub says little.
+pub fn candidates(
   graph: Graph,
   partners: [List<Id>],
   group: Id,
+  wanted: [Id],
   limit: Size,
   edit rng: Rng,
 ) -> Set<Id> {
   claim not result.has(group)
 
   var found = Set<Id>()
-  for partner in partners[group].sorted_by(partner => partners[partner].size) {
+  for partner in wanted.sorted_by(partner => partners[partner].size) {
     sharers = partners[partner]
     if sharers.is_empty() { continue }
 

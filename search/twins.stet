@@ -42,6 +42,23 @@ pub fn Twins.of(graph: Graph) -> Twins {
   twins
 }
 
+// Divides a group's members into its full sets of twins, some of which may have just one node.
+pub fn twins_within(graph: Graph, group: Id) -> List<List<Id>> {
+  var sets = Map<Id, List<Id>>(), leaders = Map<List<Id>, Id>()
+  for node in graph.encoding.groups.members[group] {
+    // The members have the same links, so twins have the same exceptions, leaving each other aside.
+    others = graph.encoding.exceptions.rows[node].keys().sorted()
+    var leader = copy leaders.get_or_insert(others, node)
+    if leader == node {
+      leader = leaders.get_or_insert((others + [node]).sorted(), node)
+    }
+
+    sets.get_or_insert(leader, []).push(node)
+  }
+
+  sets.values()
+}
+
 // Leaves out the groups that a leader stands for.
 pub fn Twins.without_followers(self, groups: [Id]) -> List<Id> {
   groups.filter(group => not @followers.has(group))

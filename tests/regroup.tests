@@ -1,0 +1,126 @@
+import graphsummary { Description, Destination, Move, Search, Summary }
+import random
+
+import ./graphs { all_edges, changed_team, edited_summary, rewire, span, team_with_extra_system }
+
+// Regroups, and expects the moves to be just what happened: each is accepted when it's made by
+// hand, saves what it says and takes only its nodes, to where it says.
+fn regroup_and_replay(edit summary: Summary<Int>, search: Search = Search {}) -> List<Move<Int>> {
+  var by_hand = copy summary, labels = Map<Int, Int>()
+  for at, members in summary.describe().groups {
+    for node in members { labels[node] = at }
+  }
+
+  moves = summary.regroup(search)
+  expect summary.nodes() == by_hand.nodes() and summary.saving().edges == by_hand.saving().edges
+  for at, move in moves {
+    entries = by_hand.saving().entries()
+    expect by_hand.try_move(move.nodes, move.destination)
+    expect entries - by_hand.saving().entries() == move.entries_saved > 0
+    label = if move.destination is :group_of(other) { labels[other] } else { -1 - at }
+    for node in move.nodes { labels[node] = label }
+  }
+
+  expect by_hand.describe() == summary.describe()
+  expect summary.describe().groups == summary.nodes().group_by(node => labels[node]).values()
+  moves
+}
+
+test "twins leave together where none would alone" {
+  var summary = team_with_extra_system()
+  expect regroup_and_replay(edit summary)
+    == [Move { nodes: span(0, 3), destination: :new_group, entries_saved: 2 }]
+  expect summary.saving().entries() == 3
+  expect regroup_and_replay(edit summary).is_empty()
+}
+
+fn clique(nodes: [Int]) -> List<(Int, Int)> { all_edges(nodes, nodes).filter(((a, b)) => a < b) }
+
+test "a node that changed cliques is moved, which no merge could do" {
+  var summary = Summary.of(clique(span(0, 5)) + clique(span(6, 11)))
+  rewire(edit summary, 5, span(6, 11))
+  expect summary.saving().entries() == 13
+  summary.merge_similar()
+  expect summary.saving().entries() == 13
+
+  moves = regroup_and_replay(edit summary)
+  expect moves.map(move => (move.nodes, move.entries_saved)) == [([5], 11)]
+  expect summary.group_of(5)?.sorted() == span(5, 11)
+}
+
+test "a merge names the smaller group" {
+  groups: List<List<Int>> = [[1, 2, 3], [4], [5, 6]]
+  var summary = Summary.restore(Description { groups, links: [(0, 2), (1, 2)] })
+  expect regroup_and_replay(edit summary).map(move => move.nodes) == [[4]]
+}
+
+test "with no rounds and no candidates, or no nodes, there are no moves" {
+  var summary = changed_team(), empty = Summary<Int>.new()
+  expect regroup_and_replay(edit summary, Search { rounds: 0, candidates: 0 }).is_empty()
+  expect empty.regroup().is_empty()
+}
+
+type Few = Int where 0 <= it <= 3
+
+test "any settings keep the edges, and give the same moves again, also after a restore" (
+  seed: Int,
+  edits: u8,
+  rounds: Few,
+  candidates: Few,
+) {
+  before = edited_summary(seed, edits)
+  search = Search { rounds, candidates, seed }
+  var summary = copy before, again = copy before, restored = Summary.restore(before.describe())
+  moves = regroup_and_replay(edit summary, search)
+  expect summary.expand().sorted() == before.expand().sorted()
+  expect again.regroup(search) == moves and restored.regroup(search) == moves
+}
+
+// Nodes in a few groups. Their edges follow a few roles, which the groups only partly match.
+fn worn_summary(seed: Int) -> Summary<Int> {
+  var rng = random.new(seed)
+  nodes = span(0, 3 + rng.below(10))
+  (role_count, group_count) = (1 + rng.below(5), 1 + rng.below(5))
+  roles = nodes.map(_ => rng.below(role_count))
+  groups =
+    nodes.group_by(node => if rng.chance(0.5) { roles[node] } else { rng.below(group_count) })
+  var summary = Summary.restore(Description { groups: groups.values() })
+  are_joined = List.filled_by(25, _ => rng.chance(0.5))
+  noise = 0.1 * F64(rng.below(3))
+  for (a, b) in clique(nodes) {
+    is_usual = are_joined[5 * min(roles[a], roles[b]) + max(roles[a], roles[b])]
+    if is_usual != rng.chance(noise) { summary.add_edge(a, b) }
+  }
+
+  summary
+}
+
+fn expect_no_saving_move(edit summary: Summary<Int>) {
+  nodes = summary.nodes()
+  groups = summary.describe().groups
+  for members in groups {
+    for node in members {
+      twins = members.filter(twin => nodes.all(other => {
+        other == node
+          or other == twin
+          or summary.has_edge(node, other) == summary.has_edge(twin, other)
+      }))
+
+      for moved in [[node], twins, members] {
+        expect not summary.try_move(moved, :new_group)
+        for others in groups { expect not summary.try_move(moved, :group_of(others[0])) }
+      }
+    }
+  }
+}
+
+test "with a candidate for every node, no node, group or set of twins can save by moving" (
+  seed: Int,
+) {
+  for offset in 0..20 {
+    var summary = worn_summary(seed +% offset)
+    candidates = if offset % 2 == 0 { summary.nodes().size } else { 1 << 56 }
+    _ = regroup_and_replay(edit summary, Search { rounds: offset % 3, candidates, seed })
+    expect_no_saving_move(edit summary)
+  }
+}
