@@ -7,13 +7,15 @@ import random { Rng }
 import ../core/graph { Departure, Graph }
 import ../core/pairs { Id }
 import ./nearby { candidates }
+import ./sketches { SketchIndex }
 import ./twins { twins_within }
 
 // The nodes joined the group of the node `to`, or a new one if that's none.
 pub data Move { nodes: List<Id>, to: Id? }
 
-// One look at every group. `partners` has each group's dense partners, from when it began.
-type Pass { limit: Size, partners: List<List<Id>>, moves: List<Move> = [] }
+// One look at every group. It has their dense partners from when it began, and in each of the first
+// `rounds` passes, their sketches.
+type Pass { limit: Size, partners: List<List<Id>>, sketches: SketchIndex?, moves: List<Move> = [] }
 
 // Makes moves that save entries, and returns them in order. If the limit on each one's destinations
 // is at least the number of nodes, it goes on until none is left.
@@ -24,8 +26,9 @@ pub fn make_moves(edit graph: Graph, rounds: Size, limit: Size, edit rng: Rng) -
   // Each pass but the last saves an entry.
   passes = if is_thorough { encoding.links.size + encoding.exceptions.size } else { rounds + limit }
   var moves = List<Move>()
-  for _ in 0..passes {
-    var pass = Pass.of(graph, limit)
+  for round in 0..passes {
+    sketches = if round < rounds { some(SketchIndex.of(graph, rng.next())) } else { none }
+    var pass = Pass.of(graph, limit, sketches)
 
     // Merges come first, so that a newcomer joins its group before part of that can leave for it.
     for group in graph.groups() {
@@ -40,9 +43,9 @@ pub fn make_moves(edit graph: Graph, rounds: Size, limit: Size, edit rng: Rng) -
   moves
 }
 
-fn Pass.of(graph: Graph, limit: Size) -> Pass {
+fn Pass.of(graph: Graph, limit: Size, take sketches: SketchIndex?) -> Pass {
   partners = List.filled_by(graph.encoding.node_count(), group => graph.dense_partners(Id(group)))
-  Pass { limit, partners }
+  Pass { limit, partners, sketches }
 }
 
 fn Pass.merge_whole(edit self, edit graph: Graph, group: Id, edit rng: Rng) {
@@ -96,7 +99,8 @@ fn Pass.try_moving(edit self, edit graph: Graph, nodes: [Id], edit rng: Rng) -> 
   true
 }
 
-// Returns up to `limit` groups that would share a dense partner with the nodes once they had left.
+// Returns up to `limit` groups that would share a dense partner with the nodes once they had left,
+// and the one that's most like them by its sketch, which helps where all their partners are hubs.
 fn Pass.destinations(self, graph: Graph, departure: Departure, edit rng: Rng) -> Set<Id> {
   subgroup = departure.subgroup
   group = subgroup.group
@@ -114,5 +118,6 @@ fn Pass.destinations(self, graph: Graph, departure: Departure, edit rng: Rng) ->
     if found.size < @limit { found.add(other) }
   }
 
+  if @sketches?.most_like(dense, group) is some(other) { found.add(graph.successor(other)) }
   found
 }

@@ -109,3 +109,22 @@ fn Sketch.agreements(self, other: Sketch) -> Int {
   for k in 0..hash_count { count += Int(@minima[k] == other.minima[k]) }
   count
 }
+
+// Every group's sketch in order, for finding the group that some nodes are most like.
+pub type SketchIndex { salt: u64, sketches: List<Sketch> }
+
+pub fn SketchIndex.of(graph: Graph, salt: u64) -> SketchIndex {
+  no_twins = Twins.new()
+  var sketches = graph.groups().filter_map(group => Sketch.of(graph, no_twins, group, salt))
+  sketches.sort_by(sketch => sketch.minima[..])
+  SketchIndex { salt, sketches }
+}
+
+// Returns a group other than this one whose dense partners are like these, if it finds any.
+pub fn SketchIndex.most_like(self, partners: [Id], group: Id) -> Id? {
+  wanted = Sketch { group, partner_count: partners.size, minima: min_hashes(partners, @salt) }
+  at = @sketches.partition_point(sketch => sketch.minima[..] < wanted.minima[..])
+  near = @sketches[..at].last_items(window) + @sketches[at..].first_items(window)
+  others = near.filter(sketch => sketch.group != group)
+  others[try wanted.closest(others, first_threshold)].group
+}

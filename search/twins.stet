@@ -19,6 +19,8 @@ const head_start = 2
 // the others, which are its followers.
 pub type Twins { followers_of: Map<Id, List<Id>> = Map(), followers: Set<Id> = Set() }
 
+pub fn Twins.new() -> Twins { Twins {} }
+
 // Finds the twins among the nodes that are alone. Where other nodes are already in groups, it's
 // enough to have as many edges to each of those, since that's all that a merge's saving depends on.
 pub fn Twins.of(graph: Graph) -> Twins {

@@ -124,3 +124,16 @@ test "with a candidate for every node, no node, group or set of twins can save b
     expect_no_saving_move(edit summary)
   }
 }
+
+test "a node finds its new role even if every system is shared by many roles" {
+  var rng = random.new(1), roles = List<List<Int>>(), edges = List<(Int, Int)>()
+  for role in 0..300 {
+    roles.push(span(-30, -1).filter(_ => rng.chance(0.3)))
+    edges.append(all_edges(span(3 * role, 3 * role + 2), roles[role]))
+  }
+
+  var summary = Summary.of(edges, Search { rounds: 1, candidates: 0 })
+  for role in 0..20 { rewire(edit summary, 3 * role, roles[role + 100]) }
+  summary.regroup(Search { candidates: 1 })
+  expect span(0, 19).all(role => summary.group_of(3 * role)?.has(3 * role + 300) == true)
+}
