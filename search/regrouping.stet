@@ -4,8 +4,9 @@
 
 import random { Rng }
 
-import ../core/graph { Departure, Graph }
+import ../core/graph { Graph }
 import ../core/pairs { Id }
+import ../core/subgroup { Subgroup }
 import ./nearby { candidates }
 import ./sketches { SketchIndex }
 import ./twins { twins_within }
@@ -13,25 +14,39 @@ import ./twins { twins_within }
 // The nodes joined the group of the node `to`, or a new one if that's none.
 pub data Move { nodes: List<Id>, to: Id? }
 
+// Each member has all of its group's links, so trying every one could take as long as reading the
+// edges. A pass gives a group this many times the work of trying each node and entry of its own.
+const effort = 4
+
 // One look at every group. It has their dense partners from when it began, and in each of the first
 // `rounds` passes, their sketches.
-type Pass { limit: Size, partners: List<List<Id>>, sketches: SketchIndex?, moves: List<Move> = [] }
+type Pass {
+  limit: Size,
+  partners: List<List<Id>>,
+  sketches: SketchIndex?,
+  moves: List<Move> = [],
+
+  // About how many pairs of groups it has read.
+  work: Int = 0,
+}
 
 // Makes moves that save entries, and returns them in order. If the limit on each one's destinations
 // is at least the number of nodes, it goes on until none is left.
 pub fn make_moves(edit graph: Graph, rounds: Size, limit: Size, edit rng: Rng) -> List<Move> {
-  encoding = graph.encoding
-  is_thorough = limit >= encoding.node_count()
-
   // Each pass but the last saves an entry.
-  passes = if is_thorough { encoding.links.size + encoding.exceptions.size } else { rounds + limit }
+  entries = graph.encoding.links.size + graph.encoding.exceptions.size
+  passes = if is_thorough(graph, limit) { entries } else { rounds + limit }
   var moves = List<Move>()
   for round in 0..passes {
     sketches = if round < rounds { some(SketchIndex.of(graph, rng.next())) } else { none }
     var pass = Pass.of(graph, limit, sketches)
 
+    // A regular order could tip one of a growing group's pairs into its other form at every merge.
+    var groups = graph.groups()
+    rng.shuffle(edit groups)
+
     // Merges come first, so that a newcomer joins its group before part of that can leave for it.
-    for group in graph.groups() {
+    for group in groups {
       if graph.has_group(group) { pass.merge_whole(edit graph, group, edit rng) }
     }
 
@@ -42,6 +57,8 @@ pub fn make_moves(edit graph: Graph, rounds: Size, limit: Size, edit rng: Rng) -
 
   moves
 }
+
+fn is_thorough(graph: Graph, limit: Size) -> Bool { limit >= graph.encoding.node_count() }
 
 fn Pass.of(graph: Graph, limit: Size, take sketches: SketchIndex?) -> Pass {
   partners = List.filled_by(graph.encoding.node_count(), group => graph.dense_partners(Id(group)))
@@ -56,27 +73,43 @@ fn Pass.merge_whole(edit self, edit graph: Graph, group: Id, edit rng: Rng) {
 fn Pass.move_members(edit self, edit graph: Graph, group: Id, edit rng: Rng) {
   if graph.encoding.groups.members[group].size < 2 { return }
   var sets = twins_within(graph, group)
+  rng.shuffle(edit sets)
 
   // The worst misfits go first, so that it's they who are named, and not those that they leave.
   sets.sort_by_int(twins => -graph.encoding.exceptions.rows[twins[0]].size)
+  budget = work_allowed(graph, group, @limit).map(allowed => @work + allowed)
   for twins in sets {
+    if @has_spent(budget) { return }
     if twins.size > 1 and @try_moving(edit graph, twins, edit rng) { continue }
 
     // If one of them saves nothing by leaving, nor would its twins.
     for node in twins {
-      if not @try_moving(edit graph, [node], edit rng) { break }
+      if @has_spent(budget) or not @try_moving(edit graph, [node], edit rng) { break }
     }
   }
 }
+
+// Returns none if there's no bound.
+fn work_allowed(graph: Graph, group: Id, limit: Size) -> Int? {
+  if is_thorough(graph, limit) { return none }
+  encoding = graph.encoding
+  own = encoding.groups.members[group].sum(node => 1 + encoding.exceptions.rows[node].size)
+  effort * (limit + 1) * (own + encoding.links.rows[group].size)
+}
+
+fn Pass.has_spent(self, budget: Int?) -> Bool { budget is some(most) and @work >= most }
 
 // Moves members of one group to their best destination, and returns whether any saves an entry.
 fn Pass.try_moving(edit self, edit graph: Graph, nodes: [Id], edit rng: Rng) -> ignorable Bool {
   departure = graph.departure(Set.of(nodes)) else panic("the nodes are in one group")
   members = graph.encoding.groups.members
+  subgroup = departure.subgroup
+  others = @destinations(graph, subgroup, edit rng)
+  @work += graph.partner_count(subgroup.group) + (others.size + 1) * subgroup.edges.size
 
-  // Of two groups that save as much, the larger is the likelier home.
-  var best: Id? = none, best_rank = (graph.move_saving(departure, none) else 0, 0)
-  for other in @destinations(graph, departure, edit rng) {
+  // A tie goes to a new group, and otherwise to the larger one, which is the likelier home.
+  var best: Id? = none, best_rank = (graph.move_saving(departure, none) else 0, Int.max_value())
+  for other in others {
     rank = (graph.move_saving(departure, other) else continue, members[other].size)
     if rank > best_rank { (best, best_rank) = (other, rank) }
   }
@@ -85,7 +118,7 @@ fn Pass.try_moving(edit self, edit graph: Graph, nodes: [Id], edit rng: Rng) -> 
 
   // A merge is the same either way round, so it names the smaller group.
   move = match best {
-    some(other) if departure.subgroup.rest_size == 0 and members[other].size < nodes.size => {
+    some(other) if subgroup.rest_size == 0 and members[other].size < nodes.size => {
       Move { nodes: members[other].sorted(), to: nodes[0] }
     }
     else => Move { nodes: nodes.sorted(), to: best.map(other => members[other][0]) }
@@ -101,8 +134,7 @@ fn Pass.try_moving(edit self, edit graph: Graph, nodes: [Id], edit rng: Rng) -> 
 
 // Returns up to `limit` groups that would share a dense partner with the nodes once they had left,
 // and the one that's most like them by its sketch, which helps where all their partners are hubs.
-fn Pass.destinations(self, graph: Graph, departure: Departure, edit rng: Rng) -> Set<Id> {
-  subgroup = departure.subgroup
+fn Pass.destinations(self, graph: Graph, subgroup: Subgroup, edit rng: Rng) -> Set<Id> {
   group = subgroup.group
   dense = subgroup.dense_partners(graph.encoding)
   var found = candidates(graph, @partners, group, dense, @limit, edit rng)

@@ -6,6 +6,7 @@ import random
 import tasks
 
 const time_per_edge = 10us
+const time_per_entry = 20us
 
 // A short search leaves room under the limit for graphs that are large enough to show the growth.
 const short_search = Search { rounds: 0, candidates: 4 }
@@ -134,4 +135,49 @@ test "a search is quick if twins wait while a crowd merges around them" {
 
   unsearched = Summary.of(edges, Search { rounds: 0, candidates: 0 })
   expect saved_in_time(unsearched, Search { rounds: 3, candidates: 0 }) >= edges.size - 4000
+}
+
+// Returns the summary after a regrouping, and fails the test unless that takes time in proportion
+// to the nodes and entries.
+fn regrouped_in_time(before: Summary<Int>) -> Summary<Int> {
+  size = before.nodes().size + before.saving().entries()
+  tasks.isolated(limits: tasks.Limits { cpu: :total(time_per_entry * size) }, () => {
+    var summary = copy before
+    summary.regroup(short_search)
+    summary
+  })
+}
+
+test "regrouping is quick if no two of a group are twins, and it has many links" {
+  // Each hub has leaves that keep it apart from the others, and lacks an edge to one member.
+  var graph = Description<Int> { groups: [] }
+  crowd = add_group(edit graph, 2000)
+  for member in 1..=2000 {
+    hub = add_group(edit graph, 1)
+    graph.links.extend([(hub, crowd), (hub, add_group(edit graph, 3))])
+    graph.missing.push((member, graph.groups[hub][0]))
+  }
+
+  // The worst misfit is still found. It has lost every edge.
+  var summary = Summary.restore(graph)
+  for hub in summary.neighbors(1000) else [] { summary.remove_edge(1000, hub) }
+  expect regrouped_in_time(summary).group_of(1000) == [1000]
+}
+
+test "regrouping is quick if each of a group has a stray edge to a node of its own" {
+  var graph = Description<Int> { groups: [] }
+  graph.links.push((add_group(edit graph, 20_000), add_group(edit graph, 4)))
+  for member in 1..=20_000 {
+    stray = add_group(edit graph, 1)
+    graph.listed.push((member, graph.groups[stray][0]))
+  }
+
+  expect regrouped_in_time(Summary.restore(graph)).saving().entries() == 20_001
+}
+
+test "regrouping is quick if half of a growing group have one more neighbor" {
+  crowd = Crowd { members: 2000, hubs: 3, pattern: [true, true, false, false] }
+
+  // Each hub is linked to its leaves and to both halves, and one half to the further node.
+  expect regrouped_in_time(crowd.summary()).saving().entries() <= 10
 }
