@@ -1,7 +1,7 @@
 // A graph, stored as groups, links between groups and exceptions.
 //
-// Only `toggle_edge` and `toggle_block` change which edges there are. The other methods change how
-// the same edges are written down, so no choice of groups or links can lose one.
+// Only `toggle_edge`, `toggle_block` and `remove_edges` change which edges there are. The other
+// methods change how the same edges are written down, so no choice of groups or links can lose one.
 
 import ./pairs { Id, Pairs, is_same_pair }
 import ./partition { Partition }
@@ -124,6 +124,12 @@ pub spec fn Encoding.has_toggled_block(self, before: Encoding, g: Id, h: Id) -> 
           == is_same_pair(x_group, y_group, g, h)
     }
   }
+}
+
+// Removes every edge of a node that's alone in its group.
+pub fn Encoding.remove_edges(edit self, node: Id) {
+  @links.remove_all(@groups.group_of[node])
+  @exceptions.remove_all(node)
 }
 
 // Writes the edges between two groups as a link and what's missing, or else as a list. Each form's

@@ -5,7 +5,12 @@ import ./model { Model }
 const node_count = 7
 
 type Small = Id where it < node_count
-type Step = set_edge(Small, Small, Bool) | merge(Small, Small) | move(List<Small>, Small?)
+
+type Step =
+  | set_edge(Small, Small, Bool)
+  | merge(Small, Small)
+  | move(List<Small>, Small?)
+  | isolate(Small)
 
 fn Encoding.entry_count(self) -> Int { @links.size + @exceptions.size }
 
@@ -57,6 +62,11 @@ fn Both.move(edit self, nodes: [Id], to: Id?) {
   if saving > 0 { @model = moved }
 }
 
+fn Both.isolate(edit self, node: Id) {
+  @graph.isolate(node)
+  @model = @model.isolated(node)
+}
+
 // Puts the nodes in up to three groups at random, and then gives each pair of groups a density.
 fn Both.worn(size: Size, edit rng: random.Rng) -> Both {
   var both = Both(size, 0)
@@ -98,6 +108,7 @@ test "edits, merges and moves agree with the model" (bits: u32, is_dense: Bool, 
     match step {
       :set_edge(a, b, is_present) => both.set_edge(a, b, is_present)
       :merge(a, b) => both.merge(a, b)
+      :isolate(node) => both.isolate(node)
       :move(nodes, to) => both.move(nodes.map(node => Id(node)), to)
     }
 
@@ -135,6 +146,16 @@ test "moves out of worn groups agree with the model" (seed: Int) {
     label = both.model.labels[rng.below(11)]
     nodes = both.model.nodes().filter(node => both.model.labels[node] == label and rng.chance(0.5))
     both.move(nodes, if rng.chance(0.3) { none } else { some(Id(rng.below(11))) })
+    both.expect_agreement()
+  }
+}
+
+test "taking nodes out of worn groups agrees with the model" (seed: Int) {
+  var rng = random.new(seed), both = Both.worn(11, edit rng)
+  var nodes = both.model.nodes()
+  rng.shuffle(edit nodes)
+  for node in nodes {
+    both.isolate(node)
     both.expect_agreement()
   }
 }

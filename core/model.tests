@@ -61,3 +61,8 @@ pub fn Model.moved(self, nodes: [u32], to: u32?) -> Model {
     labels: @nodes().map(node => if nodes.has(node) { label } else { @labels[node] }),
   }
 }
+
+// The same graph, with this node in a new group and without its edges.
+pub fn Model.isolated(self, node: u32) -> Model {
+  Model { ..@moved([node], none), edges: @edges.filter(((a, b)) => a != node and b != node) }
+}

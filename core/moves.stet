@@ -28,6 +28,14 @@ pub fn Graph.try_move(edit self, nodes: Set<Id>, to: Id?) -> ignorable Bool {
   true
 }
 
+// Leaves a node alone in a group, with no edges.
+pub fn Graph.isolate(edit self, node: Id) {
+  subgroup = Subgroup.of(@encoding, Set.of([node])) else panic("one node is in one group")
+  group = @set_apart(subgroup)
+  @edge_count -= @tally.remove_all(group)
+  @encoding.remove_edges(node)
+}
+
 // The number of entries that a move would save, or none unless it would save some. It takes time in
 // proportion to the moving nodes' partners, so a hub is cheap to try as a destination.
 pub fn Graph.move_saving(self, departure: Departure, to: Id?) -> Int? {

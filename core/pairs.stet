@@ -190,7 +190,7 @@ spec fn is_between(x: Id, y: Id, left: [Id], right: [Id]) -> Bool {
   x != y and ((left.has(x) and right.has(y)) or (left.has(y) and right.has(x)))
 }
 
-// Removes every pair that has this id.
+// Removes every pair that has this id, and frees its row.
 pub fn Pairs.remove_all(edit self, id: Id) {
   require id < @rows.size
   claim @rows.size == old @rows.size
@@ -206,6 +206,10 @@ pub fn Pairs.remove_all(edit self, id: Id) {
 
     @toggle(id, @rows[id].key_at(0))
   }
+
+  spec emptied = @rows
+  @rows[id].shrink_to_fit()
+  proof same_rows_keep_count(emptied, @rows)
 }
 
 pub fn Pairs.shrink_to_fit(edit self) {

@@ -71,6 +71,19 @@ pub fn Tally.split(edit self, group: Id, fresh: Id, outside: Map<Id, Int>, insid
   }
 }
 
+// Forgets all of a group's edges, and returns how many it had.
+pub fn Tally.remove_all(edit self, group: Id) -> Int {
+  var total = 0
+  for other in @rows[group].keys() {
+    edges = @get(group, other)
+    @add(group, other, -edges)
+    total += edges
+  }
+
+  @rows[group].shrink_to_fit()
+  total
+}
+
 pub fn Tally.shrink_to_fit(edit self) {
   claim @has_same_counts(old self)
 
