@@ -29,20 +29,22 @@ pub fn Summary.describe(self) -> Description<Node> {
   claim result.missing.size + result.listed.size == @saving().exceptions
 
   members = @graph.encoding.groups.in_order()
-  groups = @describe_groups(members)
-  links = @describe_links(groups, members.keys())
+
+  // A removed node is alone, so its whole group is left out.
+  ids = members.keys().filter(group => @names.has_id(members[group][0]))
+  groups = @describe_groups(members, ids)
+  links = @describe_links(groups, ids)
   (missing, listed) = @describe_exceptions(members)
   prove every (a, b) in missing { has_pair(missing, a, b) }
   prove every (a, b) in listed { has_pair(listed, a, b) }
   Description { groups, links, missing, listed }
 }
 
-fn Summary.describe_groups(self, groups: Map<Id, List<Id>>) -> List<List<Node>> {
-  proved require @graph.encoding.groups.is_listed_in(groups, @names.size)
-  claim @has_groups(result, groups.keys()) and are_valid_groups(result)
+fn Summary.describe_groups(self, groups: Map<Id, List<Id>>, ids: [Id]) -> List<List<Node>> {
+  proved require @graph.encoding.groups.is_listed_in(groups, @names.count())
+  claim @has_groups(result, ids) and are_valid_groups(result)
 
-  ids = groups.keys()
-  prove every id in ids { groups.has(id) and id < @names.size } by {
+  prove every id in ids { groups.has(id) and id < @names.count() } by {
     prove groups[id].has(groups[id][0])
   }
 
@@ -74,8 +76,8 @@ fn Summary.describe_links(self, groups: [List<Node>], ids: [Id]) -> List<(Int, I
   proof linked_groups_have_members(@graph)
   order = Set.of(ids)
   prove order.keys() == ids
-  prove every id: Id { id >= @names.size or ids.has(@graph.group_of(id)) } by {
-    if id < @names.size { prove is_in_groups(groups, @name_of(id)) }
+  prove every id: Id { id >= @names.count() or ids.has(@graph.group_of(id)) } by {
+    if id < @names.count() { prove is_in_groups(groups, @name_of(id)) }
   }
 
   prove every g: Id {
@@ -111,7 +113,7 @@ fn Summary.describe_exceptions(
   self,
   groups: Map<Id, List<Id>>,
 ) -> (List<(Node, Node)>, List<(Node, Node)>) {
-  proved require @graph.encoding.groups.is_listed_in(groups, @names.size)
+  proved require @graph.encoding.groups.is_listed_in(groups, @names.count())
   claim has_no_repeats(result.0) and has_no_repeats(result.1)
   claim result.0.size + result.1.size == @graph.encoding.exceptions.size
   claim every a: Node {
@@ -136,7 +138,7 @@ fn Summary.describe_exceptions(
     nodes.extend(members)
   }
 
-  prove every node: Id { node >= @names.size or nodes.has(node) }
+  prove every node: Id { node >= @names.count() or nodes.has(node) }
   exceptions = encoding.exceptions.sorted_by(nodes)
   missing = exceptions.filter(((a, b)) => encoding.is_covered(a, b))
   listed = exceptions.filter(((a, b)) => not encoding.is_covered(a, b))
@@ -181,7 +183,7 @@ spec fn Summary.is_in(self, node: Node, group: Id) -> Bool {
 spec fn Summary.has_groups(self, groups: [List<Node>], ids: [Id]) -> Bool {
   ids.size == groups.size
     and ids.all_distinct(id => id)
-    and (every id in ids { id < @names.size })
+    and (every id in ids { id < @names.count() })
     and (every node: Node { @has_node(node) == is_in_groups(groups, node) })
     and every at, members in groups {
       every node: Node { members.has(node) == @is_in(node, ids[at]) }

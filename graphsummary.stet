@@ -11,14 +11,16 @@ import random
 
 import ./core/fit { exceptions_are_counted, listed_at, missing_at, ranked_misfits }
 import ./core/graph { Graph, entries_are_within_edges, linked_groups_have_members }
+import ./core/names { Names }
 import ./core/pairs { Id, has_no_repeats, has_pair }
 import ./search/nearby { merge_nearby }
 import ./search/regrouping { make_moves }
 import ./search/sketches { merge_by_sketches }
 
-// A node can be of any type that a Set can hold. Its position in `names` is its id in `graph`.
-pub type Summary<Node: Key + Copy + Owned> { names: Set<Node>, graph: Graph }
-  claim @names.size == @graph.encoding.node_count()
+// A node can be of any type that a Set can hold. `names` gives its id in `graph`, where a
+// removed node's id stays behind, alone and with no edges.
+pub type Summary<Node: Key + Copy + Owned> { names: Names<Node>, graph: Graph }
+  claim @names.count() == @graph.encoding.node_count()
   claim @graph.has_shortest_forms()
 
 // How hard to look for merges. This affects only the time taken and the size of the summary.
@@ -70,7 +72,7 @@ Saving is Shown {
 pub fn Summary.new() -> Summary<Node> {
   claim every node: Node { not result.has_node(node) }
 
-  Summary { names: Set(), graph: Graph() }
+  Summary { names: Names(), graph: Graph() }
 }
 
 // Summarizes a graph. An edge that's given twice, in either direction, counts once.
@@ -102,14 +104,14 @@ pub fn Summary.of(edges: [(Node, Node)], search: Search = Search {}) -> Summary<
   summary
 }
 
-pub fn Summary.has_node(self, node: Node) -> Bool { @names.has(node) }
+pub fn Summary.has_node(self, node: Node) -> Bool { @id_of(node) is not none }
 
 // Returns every node, in the order in which they were added.
 pub fn Summary.nodes(self) -> List<Node> {
   claim every node: Node { result.has(node) == @has_node(node) }
   claim result.all_distinct(node => node)
 
-  @names.keys()
+  @names.in_order()
 }
 
 pub fn Summary.has_edge(self, a: Node, b: Node) -> Bool {
@@ -215,6 +217,12 @@ pub fn Summary.remove_edge(edit self, a: Node, b: Node) -> ignorable Bool {
   x != y and @graph.set_edge(x, y, false)
 }
 
+// Removes a node and all of its edges. Returns false if there was no such node.
+pub fn Summary.remove_node(edit self, node: Node) -> ignorable Bool {
+  @graph.isolate(@names.remove(node) else return false)
+  true
+}
+
 // Merges the groups of two nodes if that lowers the number of entries, and returns whether it did.
 pub fn Summary.try_merge(edit self, a: Node, b: Node) -> Bool {
   claim @has_same_edges(old self) and @nodes() == (old self).nodes()
@@ -233,7 +241,7 @@ pub fn Summary.try_merge(edit self, a: Node, b: Node) -> Bool {
 }
 
 // Looks for groups with similar neighborhoods, and merges them whenever that saves entries. Edits
-// never regroup nodes by themselves, so call this after a batch of them.
+// never regroup nodes by themselves, so call this or `regroup` after a batch of them.
 pub fn Summary.merge_similar(edit self, search: Search = Search {}) {
   claim @has_same_edges(old self) and @nodes() == (old self).nodes()
   claim every x: Node {
@@ -250,15 +258,15 @@ pub fn Summary.merge_similar(edit self, search: Search = Search {}) {
   @graph.shrink_to_fit()
 }
 
-fn Summary.id_of(self, node: Node) -> Id? { Id(try @names.position(node)) }
+fn Summary.id_of(self, node: Node) -> Id? { @names.id_of(node) }
 
 fn Summary.ensure_id(edit self, node: Node) -> Id {
   if @id_of(node) is some(id) { return id }
   @add_node(node)
-  Id(@names.size - 1)
+  Id(@names.count() - 1)
 }
 
-fn Summary.name_of(self, id: Id) -> Node { @names.key_at(id) }
+fn Summary.name_of(self, id: Id) -> Node { @names.name_of(id) }
 
 fn Summary.names_of(self, ids: [Id]) -> List<Node> {
   claim every node: Node {
@@ -300,7 +308,7 @@ pub spec fn Summary.differs_only_at(self, other: Summary<Node>, a: Node, b: Node
 }
 
 pub spec fn Summary.is_added_before(self, a: Node, b: Node) -> Bool {
-  @names.position(a) is some(first) and @names.position(b) is some(second) and first < second
+  @id_of(a) is some(first) and @id_of(b) is some(second) and first < second
 }
 
 // How many fewer entries there would be if the groups of two nodes were merged.

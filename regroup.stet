@@ -42,8 +42,8 @@ fn Summary.plan_moves(self, search: Search) -> List<(List<Node>, Destination<Nod
   var trial = graph, rng = random.new(search.seed)
   make_moves(edit trial, search.rounds, search.candidates, edit rng).map(
     move => (
-      move.nodes.map(id => names.key_at(id)),
-      if move.to is some(id) { Destination.group_of(names.key_at(id)) } else { :new_group },
+      move.nodes.map(id => names.name_of(id)),
+      if move.to is some(id) { Destination.group_of(names.name_of(id)) } else { :new_group },
     )
   )
 }

@@ -48,7 +48,7 @@ spec fn Summary.has_same_groups(self, other: Summary<Node>) -> Bool {
 
 // Adds the nodes in their groups, and returns each group's id.
 fn Summary.restore_groups(edit self, groups: [List<Node>]) -> List<Id> fails BadDescription {
-  proved require @names.size == 0
+  proved require @names.count() == 0
   claim succeeds == are_valid_groups(groups)
   claim if succeeds { @has_groups(groups, result) and @has_no_edges() }
   claim if succeeds { @nodes() == groups.flat_map(members => members) }
@@ -74,7 +74,7 @@ fn Summary.restore_groups(edit self, groups: [List<Node>]) -> List<Id> fails Bad
     prove every node: Node {
       every group: Id {
         @is_in(node, group)
-          == (before.is_in(node, group) or (members.has(node) and group == before.names.size))
+          == (before.is_in(node, group) or (members.has(node) and group == before.names.count()))
       }
     }
   }
@@ -89,10 +89,10 @@ fn Summary.try_add_group(edit self, members: [Node]) -> Id? {
     == (members.all_distinct(node => node)
       and every node in members { not (old self).has_node(node) })
   claim if result is some(group) {
-    group == old @names.size and @has_added_group(old self, members)
+    group == old @names.count() and @has_added_group(old self, members)
   }
 
-  first = Id(@names.size)
+  first = Id(@names.count())
   for at, node in members {
     invariant @has_added_group(old self, members[..at])
 
@@ -105,14 +105,14 @@ fn Summary.try_add_group(edit self, members: [Node]) -> Id? {
 }
 
 spec fn Summary.has_added_group(self, before: Summary<Node>, members: [Node]) -> Bool {
-  @names.keys() == before.names.keys() + members
+  @names.in_order() == before.names.in_order() + members
     and @has_no_edges()
     and every id, group in @graph.encoding.groups.group_of {
       group
-        == if id < before.names.size {
+        == if id < before.names.count() {
           Int(before.graph.encoding.groups.group_of[id])
         } else {
-          before.names.size
+          before.names.count()
         }
     }
 }

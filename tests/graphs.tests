@@ -9,7 +9,7 @@ pub fn span(first: Int, last: Int) -> List<Int> {
 }
 
 // An edge from each node on the left to each on the right.
-pub fn all_edges(left: [Int], right: [Int]) -> List<(Int, Int)> {
+pub fn all_edges<Node: Copy + Owned>(left: [Node], right: [Node]) -> List<(Node, Node)> {
   left.flat_map(a => right.map(b => (a, b)))
 }
 
