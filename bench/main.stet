@@ -1,6 +1,7 @@
 // Times the package on each sample graph, and checks that its summary expands to the same edges.
 
 import graphsummary { Summary }
+import random
 
 import ./samples { Edges, Shape, sample }
 
@@ -24,6 +25,29 @@ fn measure(shape: Shape, size: Size) {
   Console.print(
     "  summarized in {(summarized - started).ms()} ms, expanded in {(finished - summarized).ms()} ms"
   )
+  measure_upkeep(summary)
+}
+
+// Gives one node in 20 the neighbors of another, regroups, and then removes as many nodes.
+fn measure_upkeep(take summary: Summary<Int>) {
+  var rng = random.new(2)
+  nodes = summary.nodes()
+  chosen = nodes.filter(_ => rng.chance(0.05))
+  for node in chosen {
+    wanted = summary.neighbors(nodes[rng.below(nodes.size)]) else []
+    for other in summary.neighbors(node) else [] { summary.remove_edge(node, other) }
+    for other in wanted.filter(other => other != node) { summary.add_edge(node, other) }
+  }
+
+  worn = summary.saving().entries()
+  started = Clock.monotonic()
+  moves = summary.regroup()
+  regrouped = Clock.monotonic()
+  Console.print(
+    "  {moves.size} moves took {worn} entries to {summary.saving().entries()}, in {(regrouped - started).ms()} ms"
+  )
+  for node in chosen { summary.remove_node(node) }
+  Console.print("  removed {chosen.size} nodes in {(Clock.monotonic() - regrouped).ms()} ms")
 }
 
 fn main() -> u8 {

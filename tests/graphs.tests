@@ -34,7 +34,8 @@ pub fn team_with_extra_system() -> Summary<Int> {
   summary
 }
 
-// Summarizes a few dense blocks, and then edits them at random, with an occasional search.
+// Summarizes a few dense blocks, and then edits them at random, with an occasional search,
+// regrouping or removal.
 pub fn edited_summary(seed: Int, edits: u8) -> Summary<Int> {
   var rng = random.new(seed), edges = List<(Int, Int)>()
   for a in 0..16 {
@@ -48,6 +49,8 @@ pub fn edited_summary(seed: Int, edits: u8) -> Summary<Int> {
     (a, b) = (rng.below(18), rng.below(18))
     if a != b and not summary.remove_edge(a, b) { summary.add_edge(a, b) }
     if rng.chance(0.02) { summary.merge_similar() }
+    if rng.chance(0.01) { summary.regroup() }
+    if rng.chance(0.02) { summary.remove_node(a) }
   }
 
   summary

@@ -1,9 +1,11 @@
-// Checks that a search does work in proportion to its graph. In a test, a limit on CPU time counts
-// calls and loop passes, so it doesn't depend on the machine.
+// Checks that a search or a regrouping does work in proportion to its graph. In a test, a limit on
+// CPU time counts calls and loop passes, so it doesn't depend on the machine.
 
 import graphsummary { Description, Search, Summary }
 import random
 import tasks
+
+import ./graphs { span }
 
 const time_per_edge = 10us
 const time_per_entry = 20us
@@ -180,4 +182,18 @@ test "regrouping is quick if half of a growing group have one more neighbor" {
 
   // Each hub is linked to its leaves and to both halves, and one half to the further node.
   expect regrouped_in_time(crowd.summary()).saving().entries() <= 10
+}
+
+test "removing a node takes no pass over its group or the graph" {
+  var graph = Description<Int> { groups: [] }
+  graph.links.push((add_group(edit graph, 20_000), add_group(edit graph, 20_000)))
+  before = Summary.restore(graph)
+  nodes = each(span(1, 19_999), span(2, 20_000).reversed())
+  after = tasks.isolated(limits: tasks.Limits { cpu: :total(time_per_entry * 20_000) }, () => {
+    var summary = copy before
+    for node in nodes { summary.remove_node(node) }
+    summary.saving()
+  })
+
+  expect after.edges == 20_000 and after.entries() == 1
 }
