@@ -18,13 +18,18 @@ pub data Move { nodes: List<Id>, to: Id? }
 // edges. A pass gives a group this many times the work of trying each node and entry of its own.
 const effort = 4
 
-// One look at every group. It has their dense partners from when it began, and in each of the first
-// `rounds` passes, their sketches.
+// On a noisy graph there's always another entry to find. So once a pass saves less than this share
+// of them, the next one only looks at the groups that it changed.
+const worthwhile_share = 0.01
+
+// One look at some groups. It has every group's dense partners from when it began, and in each of
+// the first `rounds` passes, their sketches.
 type Pass {
   limit: Size,
   partners: List<List<Id>>,
   sketches: SketchIndex?,
   moves: List<Move> = [],
+  changed: Set<Id> = Set(),
 
   // About how many pairs of groups it has read.
   work: Int = 0,
@@ -34,29 +39,28 @@ type Pass {
 // is at least the number of nodes, it goes on until none is left.
 pub fn make_moves(edit graph: Graph, rounds: Size, limit: Size, edit rng: Rng) -> List<Move> {
   // Each pass but the last saves an entry.
-  entries = graph.encoding.links.size + graph.encoding.exceptions.size
-  passes = if is_thorough(graph, limit) { entries } else { rounds + limit }
-  var moves = List<Move>()
+  passes = if is_thorough(graph, limit) { entries(graph) } else { rounds + limit }
+  var moves = List<Move>(), pending = graph.groups()
   for round in 0..passes {
+    before = entries(graph)
     sketches = if round < rounds { some(SketchIndex.of(graph, rng.next())) } else { none }
     var pass = Pass.of(graph, limit, sketches)
-
-    // A regular order could tip one of a growing group's pairs into its other form at every merge.
-    var groups = graph.groups()
-    rng.shuffle(edit groups)
-
-    // Merges come first, so that a newcomer joins its group before part of that can leave for it.
-    for group in groups {
-      if graph.has_group(group) { pass.merge_whole(edit graph, group, edit rng) }
-    }
-
-    for group in graph.groups() { pass.move_members(edit graph, group, edit rng) }
+    pass.visit(edit graph, pending, edit rng)
     if pass.moves.is_empty() { break }
     moves.append(pass.moves)
+
+    is_worthwhile = F64(before - entries(graph)) >= worthwhile_share * F64(before)
+    pending = if is_worthwhile or is_thorough(graph, limit) {
+      graph.groups()
+    } else {
+      pass.changed.keys()
+    }
   }
 
   moves
 }
+
+fn entries(graph: Graph) -> Int { graph.encoding.links.size + graph.encoding.exceptions.size }
 
 fn is_thorough(graph: Graph, limit: Size) -> Bool { limit >= graph.encoding.node_count() }
 
@@ -65,8 +69,17 @@ fn Pass.of(graph: Graph, limit: Size, take sketches: SketchIndex?) -> Pass {
   Pass { limit, partners, sketches }
 }
 
-fn Pass.merge_whole(edit self, edit graph: Graph, group: Id, edit rng: Rng) {
-  @try_moving(edit graph, copy graph.encoding.groups.members[group], edit rng)
+fn Pass.visit(edit self, edit graph: Graph, take groups: List<Id>, edit rng: Rng) {
+  // A regular order could tip one of a growing group's pairs into its other form at every merge.
+  rng.shuffle(edit groups)
+
+  // Merges come first, so that a newcomer joins its group before part of that can leave for it.
+  for group in groups {
+    members = copy graph.encoding.groups.members[group]
+    if not members.is_empty() { @try_moving(edit graph, members, edit rng) }
+  }
+
+  for group in groups { @move_members(edit graph, group, edit rng) }
 }
 
 // Tries each set of twins in a group, and if it stays, its nodes one at a time.
@@ -128,6 +141,7 @@ fn Pass.try_moving(edit self, edit graph: Graph, nodes: [Id], edit rng: Rng) -> 
     panic("the move saves what it was priced at")
   }
 
+  @changed.extend([subgroup.group, graph.group_of(nodes[0])])
   @moves.push(move)
   true
 }
