@@ -42,6 +42,11 @@ pub fn Summary.describe(self) -> Description<Node> {
 
 fn Summary.describe_groups(self, groups: Map<Id, List<Id>>, ids: [Id]) -> List<List<Node>> {
   proved require @graph.encoding.groups.is_listed_in(groups, @names.count())
+  proved require ids.all_distinct(id => id)
+  proved require every id: Id {
+    ids.has(id) == (groups.has(id) and @names.has_id(groups[id][0]))
+  }
+
   claim @has_groups(result, ids) and are_valid_groups(result)
 
   prove every id in ids { groups.has(id) and id < @names.count() } by {
@@ -60,7 +65,11 @@ fn Summary.describe_groups(self, groups: Map<Id, List<Id>>, ids: [Id]) -> List<L
   }
 
   prove every node: Node { @has_node(node) == is_in_groups(named, node) } by {
-    if @id_of(node) is some(id) { prove ids.has(@graph.group_of(id)) }
+    if @id_of(node) is some(id) {
+      members = groups[@graph.group_of(id)]
+      prove members.has(members[0]) and @graph.encoding.groups.are_together(members[0], id)
+      prove ids.has(@graph.group_of(id))
+    }
   }
 
   named
@@ -76,15 +85,16 @@ fn Summary.describe_links(self, groups: [List<Node>], ids: [Id]) -> List<(Int, I
   proof linked_groups_have_members(@graph)
   order = Set.of(ids)
   prove order.keys() == ids
-  prove every id: Id { id >= @names.count() or ids.has(@graph.group_of(id)) } by {
-    if id < @names.count() { prove is_in_groups(groups, @name_of(id)) }
+  prove every id: Id { not @names.has_id(id) or ids.has(@graph.group_of(id)) } by {
+    if @names.node_at(id) is some(node) { prove is_in_groups(groups, node) }
   }
 
   prove every g: Id {
-    @graph.encoding.groups.members_of(g).size == 0 or order.has(g)
+    every h: Id { not @graph.encoding.links.has(g, h) or order.has(g) }
   } by {
     if @graph.encoding.groups.members_of(g).first() is some(member) {
       prove @graph.group_of(member) == g
+      if not @names.has_id(member) { isolated_node_has_no_pairs(@graph, member) }
     }
   }
 

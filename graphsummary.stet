@@ -9,8 +9,11 @@ part description, meaning, misfits, regroup, restore
 import json { Json }
 import random
 
-import ./core/fit { exceptions_are_counted, listed_at, missing_at, ranked_misfits }
-import ./core/graph { Graph, entries_are_within_edges, linked_groups_have_members }
+import ./core/encoding { move_keeps_isolated }
+import ./core/fit { exceptions_are_counted, exceptions_of, listed_at, missing_at, ranked_misfits }
+import ./core/graph {
+  Graph, entries_are_within_edges, isolated_node_has_no_pairs, linked_groups_have_members,
+}
 import ./core/names { Names }
 import ./core/pairs { Id, has_no_repeats, has_pair }
 import ./search/nearby { merge_nearby }
@@ -22,6 +25,7 @@ import ./search/sketches { merge_by_sketches }
 pub type Summary<Node: Key + Copy + Owned> { names: Names<Node>, graph: Graph }
   claim @names.count() == @graph.encoding.node_count()
   claim @graph.has_shortest_forms()
+  claim every id: Id { @names.has_id(id) or @graph.encoding.is_isolated(id) }
 
 // How hard to look for merges. This affects only the time taken and the size of the summary.
 pub data Search {
@@ -219,6 +223,17 @@ pub fn Summary.remove_edge(edit self, a: Node, b: Node) -> ignorable Bool {
 
 // Removes a node and all of its edges. Returns false if there was no such node.
 pub fn Summary.remove_node(edit self, node: Node) -> ignorable Bool {
+  claim result == (old self).has_node(node)
+  claim @nodes() == (old self).nodes().filter(other => other != node)
+  claim every x: Node {
+    every y: Node {
+      @has_edge(x, y) == ((old self).has_edge(x, y) and x != node and y != node)
+        and @are_together(x, y) == ((old self).are_together(x, y) and x != node and y != node)
+    }
+  }
+
+  claim if not result { identical(self, old self) }
+
   @graph.isolate(@names.remove(node) else return false)
   true
 }
@@ -261,6 +276,12 @@ pub fn Summary.merge_similar(edit self, search: Search = Search {}) {
 fn Summary.id_of(self, node: Node) -> Id? { @names.id_of(node) }
 
 fn Summary.ensure_id(edit self, node: Node) -> Id {
+  claim @id_of(node) == result and result < @names.count()
+  claim every other: Node { other == node or @id_of(other) == (old self).id_of(other) }
+  claim @has_same_edges(old self) and @keeps_groups_of(old self)
+  claim @graph.encoding.has_same_edges(old @graph.encoding)
+  claim @nodes() == with_node((old self).nodes(), node)
+
   if @id_of(node) is some(id) { return id }
   @add_node(node)
   Id(@names.count() - 1)

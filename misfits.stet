@@ -52,11 +52,8 @@ pub fn Summary.explain(self, node: Node) -> Explanation<Node>? {
   }
 
   id = try @id_of(node)
-  others = @graph.encoding.exceptions.rows[id].keys()
-  Explanation {
-    missing: @names_of(others.filter(other => @graph.encoding.is_covered(id, other))),
-    listed: @names_of(others.filter(other => not @graph.encoding.is_covered(id, other))),
-  }
+  (missing, listed) = exceptions_of(@graph.encoding, id)
+  Explanation { missing: @names_of(missing), listed: @names_of(listed) }
 }
 
 fn Summary.misfit(self, node: Id) -> Misfit<Node> {

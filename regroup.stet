@@ -9,11 +9,27 @@ pub type Destination<Node: Owned> = group_of(Node) | new_group
 // did. It also refuses a move that names no node, an unknown node or members of different groups,
 // or whose destination is unknown or is their own group. A node that's named twice counts once.
 pub fn Summary.try_move(edit self, nodes: [Node], destination: Destination<Node>) -> Bool {
-  ids = @ids_of(nodes) else return false
-  match destination {
-    :group_of(node) => @graph.try_move(ids, @graph.group_of(@id_of(node) else return false))
-    :new_group => @graph.try_move(ids, none)
+  claim @has_same_edges(old self) and @nodes() == (old self).nodes()
+  claim if result { @has_moved(old self, nodes, destination) }
+  claim if result { @saving().entries() < (old self).saving().entries() }
+  claim result == ((old self).move_saving(nodes, destination) > 0)
+  claim if result {
+    @saving().entries()
+      == (old self).saving().entries() - (old self).move_saving(nodes, destination)
   }
+
+  claim if not result { identical(self, old self) }
+
+  ids = @ids_of(nodes) else return false
+  to: Id? = match destination {
+    :group_of(node) => @graph.group_of(@id_of(node) else return false)
+    :new_group => none
+  }
+
+  if not @graph.try_move(ids, to) { return false }
+  proof move_keeps_isolated(old @graph.encoding, @graph.encoding, ids.keys(), to)
+  proof names_follow_move(old self, self, nodes, destination, ids.keys(), to)
+  true
 }
 
 // A move that was made, and how many fewer entries there were after it.
@@ -22,11 +38,29 @@ pub data Move<Node: Owned> { nodes: List<Node>, destination: Destination<Node>, 
 // Looks for single nodes, sets of twins within a group and whole groups that would save entries by
 // moving. It makes those moves, and returns them in order.
 pub fn Summary.regroup(edit self, search: Search = Search {}) -> ignorable List<Move<Node>> {
+  claim @has_same_edges(old self) and @nodes() == (old self).nodes()
+  claim @has_made(old self, result)
+  claim every move in result { move.entries_saved > 0 }
+  claim @saving().entries()
+    == (old self).saving().entries() - result.sum(move => move.entries_saved)
+  claim if result.is_empty() { identical(self, old self) }
+  claim terminates
+
   var moves = List<Move<Node>>()
   for (nodes, destination) in @plan_moves(search) {
+    invariant @has_same_edges(old self) and @nodes() == (old self).nodes()
+    invariant @has_made(old self, moves) and every move in moves { move.entries_saved > 0 }
+    invariant @saving().entries()
+      == (old self).saving().entries() - moves.sum(move => move.entries_saved)
+    invariant if moves.is_empty() { identical(self, old self) }
+
+    spec before = self
+    spec made = moves
     entries = @saving().entries()
     if not @try_move(nodes, destination) { panic("a move saves as much here as in the copy") }
     moves.push(Move { nodes, destination, entries_saved: entries - @saving().entries() })
+    prove moves[..moves.size - 1] == made
+    proof one_more_is_made(old self, before, self, moves)
   }
 
   moves
@@ -50,7 +84,108 @@ fn Summary.plan_moves(self, search: Search) -> List<(List<Node>, Destination<Nod
 
 // Returns none if any of the nodes is unknown.
 fn Summary.ids_of(self, nodes: [Node]) -> Set<Id>? {
+  claim (result is not none) == nodes.all(node => @has_node(node))
+  claim if result is some(ids) { @are_ids_of(ids.keys(), nodes) }
+
   var ids = Set<Id>()
-  for node in nodes { ids.add(try @id_of(node)) }
+  for at, node in nodes {
+    invariant @are_ids_of(ids.keys(), nodes[..at])
+      and every earlier in nodes[..at] { @has_node(earlier) }
+
+    ids.add(try @id_of(node))
+  }
+
   ids
+}
+
+spec fn Summary.are_ids_of(self, ids: [Id], nodes: [Node]) -> Bool {
+  (every id in ids { @names.has_id(id) }) and every node: Node {
+    nodes.has(node) == (@id_of(node) is some(id) and ids.has(id))
+  }
+}
+
+// How many fewer entries there would be after a move. It's 0 unless the nodes are members of one
+// group, and the destination is a different one.
+pub spec fn Summary.move_saving(self, nodes: [Node], destination: Destination<Node>) -> Int {
+  ids = @ids_of(nodes) else return 0
+  match destination {
+    :group_of(node) => if @id_of(node) is some(id) {
+      @graph.saving_by_moving(ids, @graph.group_of(id))
+    } else {
+      0
+    }
+    :new_group => @graph.saving_by_moving(ids, none)
+  }
+}
+
+// Whether these are the groups of `before`, except that the nodes have gone to their destination.
+pub spec fn Summary.has_moved(
+  self,
+  before: Summary<Node>,
+  nodes: [Node],
+  destination: Destination<Node>,
+) -> Bool {
+  every x: Node {
+    every y: Node {
+      @are_together(x, y)
+        == if nodes.has(x) == nodes.has(y) {
+          nodes.has(x) or before.are_together(x, y)
+        } else {
+          destination is :group_of(host)
+            and before.are_together(host, if nodes.has(x) { y } else { x })
+        }
+    }
+  }
+}
+
+// Whether these are the groups that `before` would have after the moves.
+pub spec fn Summary.has_made(self, before: Summary<Node>, moves: [Move<Node>]) -> Bool {
+  every x: Node {
+    every y: Node {
+      @are_together(x, y) == before.are_together_after(moves, x, y)
+    }
+  }
+}
+
+pub spec fn Summary.are_together_after(self, moves: [Move<Node>], x: Node, y: Node) -> Bool {
+  last = moves.last() else return @are_together(x, y)
+  earlier = moves[..moves.size - 1]
+  if last.nodes.has(x) == last.nodes.has(y) {
+    last.nodes.has(x) or @are_together_after(earlier, x, y)
+  } else {
+    last.destination is :group_of(host)
+      and @are_together_after(earlier, host, if last.nodes.has(x) { y } else { x })
+  }
+}
+
+proof fn one_more_is_made<Node: Key + Copy + Owned>(
+  first: Summary<Node>,
+  before: Summary<Node>,
+  after: Summary<Node>,
+  moves: [Move<Node>],
+) {
+  require moves.last() is some(last) and after.has_moved(before, last.nodes, last.destination)
+  require before.has_made(first, moves[..moves.size - 1])
+  claim after.has_made(first, moves)
+}
+
+proof fn names_follow_move<Node: Key + Copy + Owned>(
+  before: Summary<Node>,
+  after: Summary<Node>,
+  nodes: [Node],
+  destination: Destination<Node>,
+  ids: [Id],
+  to: Id?,
+) {
+  require identical(after.names, before.names)
+  require after.graph.encoding.groups.has_moved(before.graph.encoding.groups, ids, to)
+  require before.are_ids_of(ids, nodes)
+  require match destination {
+    :group_of(host) => before.id_of(host) is some(id)
+      and to is some(group)
+      and before.graph.encoding.groups.is_in(id, group)
+    :new_group => to is none
+  }
+
+  claim after.has_moved(before, nodes, destination)
 }

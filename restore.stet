@@ -42,6 +42,11 @@ pub fn Summary.restore(description: Description<Node>) -> Summary<Node> fails Ba
 
 spec fn Summary.has_no_edges(self) -> Bool { @graph.encoding.has_no_edges() }
 
+// Whether no node has been removed.
+spec fn Summary.has_no_gaps(self) -> Bool {
+  every id: Id { id >= @names.count() or @names.has_id(id) }
+}
+
 spec fn Summary.has_same_groups(self, other: Summary<Node>) -> Bool {
   identical(@names, other.names) and identical(@graph.encoding.groups, other.graph.encoding.groups)
 }
@@ -50,13 +55,16 @@ spec fn Summary.has_same_groups(self, other: Summary<Node>) -> Bool {
 fn Summary.restore_groups(edit self, groups: [List<Node>]) -> List<Id> fails BadDescription {
   proved require @names.count() == 0
   claim succeeds == are_valid_groups(groups)
-  claim if succeeds { @has_groups(groups, result) and @has_no_edges() }
+  claim if succeeds {
+    @has_groups(groups, result) and @has_no_edges() and @has_no_gaps()
+  }
+
   claim if succeeds { @nodes() == groups.flat_map(members => members) }
 
   var ids = List<Id>()
   for at, members in groups {
     invariant are_valid_groups(groups[..at])
-    invariant @has_groups(groups[..at], ids) and @has_no_edges()
+    invariant @has_groups(groups[..at], ids) and @has_no_edges() and @has_no_gaps()
     invariant @nodes() == groups[..at].flat_map(each_group => each_group)
 
     if members.is_empty() { fail :empty_group(at) }
@@ -84,7 +92,7 @@ fn Summary.restore_groups(edit self, groups: [List<Node>]) -> List<Id> fails Bad
 
 // Adds these nodes as one group, and returns its id, unless it comes to a node that isn't new.
 fn Summary.try_add_group(edit self, members: [Node]) -> Id? {
-  proved require members.size > 0 and @has_no_edges()
+  proved require members.size > 0 and @has_no_edges() and @has_no_gaps()
   claim (result is not none)
     == (members.all_distinct(node => node)
       and every node in members { not (old self).has_node(node) })
@@ -105,8 +113,19 @@ fn Summary.try_add_group(edit self, members: [Node]) -> Id? {
 }
 
 spec fn Summary.has_added_group(self, before: Summary<Node>, members: [Node]) -> Bool {
-  @names.in_order() == before.names.in_order() + members
+  @names.list() == before.names.list() + members
+    and @names.count() == before.names.count() + members.size
+    and members.all_distinct(node => node)
+    and (every node in members { not before.has_node(node) })
+    and (every node: Node {
+      if members.has(node) {
+        @id_of(node) is some(id) and id >= before.names.count()
+      } else {
+        @id_of(node) == before.id_of(node)
+      }
+    })
     and @has_no_edges()
+    and @has_no_gaps()
     and every id, group in @graph.encoding.groups.group_of {
       group
         == if id < before.names.count() {
@@ -119,7 +138,7 @@ spec fn Summary.has_added_group(self, before: Summary<Node>, members: [Node]) ->
 
 fn Summary.restore_links(edit self, groups: [List<Node>], ids: [Id], links: [(Int, Int)])
     fails BadDescription {
-  proved require @has_groups(groups, ids) and @has_no_edges()
+  proved require @has_groups(groups, ids) and @has_no_edges() and @has_no_gaps()
   claim succeeds == are_valid_links(links, groups.size)
   claim @has_same_groups(old self)
   claim if succeeds {

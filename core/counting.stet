@@ -3,7 +3,7 @@
 
 import ./encoding { Encoding }
 import ./pairs { Id, is_same_pair }
-import ./sums { cross_sum, sum_of_both }
+import ./sums { cross_sum, is_divided, sum_of_both, sum_of_parts }
 
 // The number of ways to follow an edge from `left` to `right`. An edge inside one list counts
 // twice.
@@ -28,6 +28,44 @@ pub proof fn arcs_of_joined(graph: Encoding, first: [Id], second: [Id], other: [
   claim arcs(graph, first + second, other) == arcs(graph, first, other) + arcs(graph, second, other)
   claim arcs(graph, other, first + second) == arcs(graph, other, first) + arcs(graph, other, second)
   claim arcs(graph, [], other) == 0 and arcs(graph, other, []) == 0
+}
+
+pub proof fn arcs_of_parts(graph: Encoding, whole: [Id], first: [Id], second: [Id], other: [Id]) {
+  require is_divided(whole, first, second)
+  claim arcs(graph, whole, other) == arcs(graph, first, other) + arcs(graph, second, other)
+  claim arcs(graph, other, whole) == arcs(graph, other, first) + arcs(graph, other, second)
+
+  sum_of_parts(whole, first, second, a => degree(graph, a, other))
+  arcs_have_no_order(graph, whole, other)
+  arcs_have_no_order(graph, first, other)
+  arcs_have_no_order(graph, second, other)
+}
+
+pub proof fn arcs_have_no_order(graph: Encoding, left: [Id], right: [Id]) {
+  claim arcs(graph, left, right) == arcs(graph, right, left)
+
+  sum_by_rows_or_columns(
+    left,
+    right,
+    (a, b) => Int(graph.has_edge(a, b)),
+    a => degree(graph, a, right),
+    b => degree(graph, b, left),
+  )
+}
+
+pub proof fn arcs_inside_are_even(graph: Encoding, nodes: [Id]) {
+  claim arcs(graph, nodes, nodes) % 2 == 0
+
+  if nodes.last() is some(last) {
+    rest = nodes[..nodes.size - 1]
+    prove nodes == rest + [last]
+    arcs_inside_are_even(graph, rest)
+    arcs_of_joined(graph, rest, [last], nodes)
+    arcs_of_joined(graph, rest, [last], rest)
+    arcs_of_joined(graph, rest, [last], [last])
+    arcs_have_no_order(graph, rest, [last])
+    arcs_of_no_edges(graph, [last], [last])
+  }
 }
 
 pub spec fn is_toggled(before: Encoding, after: Encoding, a: Id, b: Id) -> Bool {
@@ -99,12 +137,25 @@ pub proof fn arcs_as_sum(graph: Encoding, left: [Id], right: [Id]) {
 }
 
 // Under a link, the exceptions are the pairs that have no edge. Elsewhere they're the edges.
-pub proof fn exceptions_between(graph: Encoding, g: Id, h: Id) {
-  spec left = graph.groups.members_of(g)
-  spec right = graph.groups.members_of(h)
+// The nodes are members of g and h, and the two lists are either the same or have none in common.
+pub proof fn exceptions_between(
+  graph: Encoding,
+  g: Id,
+  h: Id,
+  left: [Id],
+  right: [Id],
+  is_inside: Bool,
+) {
+  require graph.groups.are_members(left, g), graph.groups.are_members(right, h)
+  require if is_inside {
+    left == right
+  } else {
+    every a in left { not right.has(a) }
+  }
+
   claim cross_sum(left, right, (a, b) => Int(graph.exceptions.has(a, b)))
     == if graph.links.has(g, h) {
-      left.size * (right.size - Int(g == h)) - arcs(graph, left, right)
+      left.size * (right.size - Int(is_inside)) - arcs(graph, left, right)
     } else {
       arcs(graph, left, right)
     }
@@ -112,9 +163,9 @@ pub proof fn exceptions_between(graph: Encoding, g: Id, h: Id) {
   if graph.links.has(g, h) {
     prove every a in left {
       right.sum(b => Int(graph.exceptions.has(a, b))) + degree(graph, a, right)
-        == right.size - Int(g == h)
+        == right.size - Int(is_inside)
     } by {
-      prove right.sum(b => Int(a != b)) == right.size - Int(g == h)
+      prove right.sum(b => Int(a != b)) == right.size - Int(is_inside)
       sum_of_both(
         right,
         b => Int(graph.exceptions.has(a, b)),
@@ -127,7 +178,7 @@ pub proof fn exceptions_between(graph: Encoding, g: Id, h: Id) {
       left,
       a => right.sum(b => Int(graph.exceptions.has(a, b))),
       a => degree(graph, a, right),
-      _ => right.size - Int(g == h),
+      _ => right.size - Int(is_inside),
     )
   } else {
     prove every a in left {

@@ -44,6 +44,20 @@ pub spec fn Encoding.has_no_edges(self) -> Bool {
   }
 }
 
+// Whether the node is alone in its group and has no edges, as a removed one is.
+pub spec fn Encoding.is_isolated(self, node: Id) -> Bool {
+  @groups.is_alone(node) and every other: Id { not @has_edge(node, other) }
+}
+
+// Whether this has the edges of `before`, apart from those of one node.
+pub spec fn Encoding.has_edges_without(self, before: Encoding, node: Id) -> Bool {
+  every x: Id {
+    every y: Id {
+      @has_edge(x, y) == (before.has_edge(x, y) and x != node and y != node)
+    }
+  }
+}
+
 // The number of pairs of nodes that have an edge.
 pub spec fn Encoding.true_edge_count(self) -> Int {
   opaque
@@ -128,6 +142,15 @@ pub spec fn Encoding.has_toggled_block(self, before: Encoding, g: Id, h: Id) -> 
 
 // Removes every edge of a node that's alone in its group.
 pub fn Encoding.remove_edges(edit self, node: Id) {
+  proved require @groups.is_alone(node)
+  claim identical(@groups, old @groups) and @has_edges_without(old self, node)
+  claim every g: Id {
+    every h: Id {
+      @links.has(g, h)
+        == ((old @links).has(g, h) and not @groups.is_in(node, g) and not @groups.is_in(node, h))
+    }
+  }
+
   @links.remove_all(@groups.group_of[node])
   @exceptions.remove_all(node)
 }
@@ -198,7 +221,14 @@ pub fn Encoding.split(edit self, group: Id, nodes: [Id]) -> Id {
   fresh = @groups.next_group()
   @set_link(fresh, group, @links.has(group, group))
   @copy_links(group, fresh)
+  spec aligned = self
   @groups.split(group, nodes, fresh)
+  prove every x: Id {
+    every y: Id {
+      max(x, y) >= @node_count() or @is_covered(x, y) == aligned.is_covered(x, y)
+    }
+  }
+
   fresh
 }
 
@@ -258,4 +288,14 @@ pub proof fn same_edges_keep_count(before: Encoding, after: Encoding) {
     after.node_count(),
     (a, b) => Int(after.has_edge(a, b)),
   )
+}
+
+// An isolated node stays so, unless a move names it or its group.
+pub proof fn move_keeps_isolated(before: Encoding, after: Encoding, nodes: [Id], to: Id?) {
+  require after.has_same_edges(before), after.groups.has_moved(before.groups, nodes, to)
+  claim every node: Id {
+    if before.is_isolated(node) and not nodes.has(node) {
+      after.is_isolated(node) or (to is some(group) and before.groups.is_in(node, group))
+    }
+  }
 }

@@ -33,6 +33,24 @@ pub fn ranked_misfits(encoding: Encoding) -> List<Id> {
   nodes
 }
 
+// Returns the other ends of a node's missing edges, and then those of its listed ones.
+pub fn exceptions_of(encoding: Encoding, node: Id) -> (List<Id>, List<Id>) {
+  claim result.0.all_distinct(other => other) and result.1.all_distinct(other => other)
+  claim every other: Id {
+    result.0.has(other)
+        == (is_implied(encoding, node, other) and not encoding.has_edge(node, other))
+      and result.1.has(other)
+        == (encoding.has_edge(node, other) and not is_implied(encoding, node, other))
+  }
+
+  others = encoding.exceptions.rows[node].keys()
+  prove every other: Id { others.has(other) == encoding.exceptions.has(node, other) }
+  (
+    others.filter(other => encoding.is_covered(node, other)),
+    others.filter(other => not encoding.is_covered(node, other)),
+  )
+}
+
 pub spec fn missing_at(encoding: Encoding, node: Id) -> Int {
   opaque
   ids(encoding.node_count())

@@ -140,9 +140,15 @@ proof fn fill_keeps_counts(before: Graph, after: Graph, g: Id, h: Id) {
 }
 
 spec fn Graph.has_merged(self, before: Graph, kept: Id, gone: Id) -> Bool {
+  @has_added_up(before, kept, gone)
+    and @members(kept) == before.members(kept) + before.members(gone)
+}
+
+// Whether `kept` now has the size and the edge counts of both groups.
+spec fn Graph.has_added_up(self, before: Graph, kept: Id, gone: Id) -> Bool {
   kept != gone
     and @tally.has_moved(before.tally, kept, gone, [])
-    and @members(kept) == before.members(kept) + before.members(gone)
+    and @members(kept).size == before.members(kept).size + before.members(gone).size
     and @members(gone).size == 0
     and every g: Id { g == kept or g == gone or @members(g) == before.members(g) }
 }
@@ -238,5 +244,24 @@ pub proof fn linked_groups_have_members(graph: Graph) {
     every h: Id { graph.members(g).size > 0 or not graph.should_link(g, h) }
   } by {
     prove graph.has_true_count(g, h)
+  }
+}
+
+pub proof fn isolated_node_has_no_pairs(graph: Graph, node: Id) {
+  require graph.has_shortest_forms(),
+    graph.encoding.is_isolated(node),
+    node < graph.encoding.node_count()
+
+  spec group = graph.encoding.groups.group_of[node]
+  claim every other: Id {
+    graph.tally.count(group, other) == 0 and not graph.encoding.links.has(group, other)
+  }
+
+  prove every member in graph.members(group) { member == node }
+  prove every other: Id {
+    graph.tally.count(group, other) == 0 and graph.room(group, other) >= 0
+  } by {
+    prove graph.has_true_count(group, other)
+    arcs_of_no_edges(graph.encoding, graph.members(group), graph.members(other))
   }
 }

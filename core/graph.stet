@@ -1,19 +1,20 @@
 // A summarized graph of numbered nodes. It keeps each pair of groups in its shorter form, and
 // merges groups or moves nodes only if that saves entries.
 
-part forms, moves, savings, totals
+part forms, moves, savings, splits, totals
 
 import ./cost { Block }
 import ./counting {
   arcs, arcs_of_same_edges, arcs_of_no_edges, arcs_of_full, arcs_of_joined, arcs_of_toggled,
-  arcs_as_sum, exceptions_between, is_toggled,
+  arcs_as_sum, arcs_have_no_order, arcs_of_parts, exceptions_between, is_toggled,
 }
 import ./encoding { Encoding, same_edges_keep_count }
 import ./grouping { pair_sum_by_groups }
 import ./pairs { Id, is_same_pair, size_is_count }
 import ./subgroup { Subgroup }
 import ./sums {
-  cross_sum, ids, pair_sum, pair_sum_changed, pair_sum_le, pair_sum_of_both, pair_sum_of_two,
+  cross_sum, ids, is_divided, sum_of_both, pair_sum, pair_sum_changed, pair_sum_le,
+  pair_sum_of_both, pair_sum_of_one, pair_sum_of_two, sum_of_most,
 }
 import ./tally { Tally }
 
@@ -67,7 +68,7 @@ pub fn Graph.dense_partners(self, group: Id) -> List<Id> {
 pub spec fn Graph.entry_count(self) -> Int { @encoding.links.size + @encoding.exceptions.size }
 
 // Whether this has the same nodes and edges as `before`, and has split none of its groups. It has
-// no more entries, and fewer if any groups have merged.
+// no more entries, and fewer if any groups have merged. No isolated node has joined a group.
 pub spec fn Graph.is_regrouping_of(self, before: Graph) -> Bool {
   @encoding.node_count() == before.encoding.node_count()
     and @encoding.has_same_edges(before.encoding)
@@ -75,6 +76,9 @@ pub spec fn Graph.is_regrouping_of(self, before: Graph) -> Bool {
     and @edge_count == before.edge_count
     and (not before.has_shortest_forms()
       or (@has_shortest_forms()
+        and (every node: Id {
+          @encoding.is_isolated(node) or not before.encoding.is_isolated(node)
+        })
         and @entry_count() <= before.entry_count()
         and (@entry_count() < before.entry_count()
           or identical(@encoding.groups, before.encoding.groups))))
@@ -147,6 +151,11 @@ pub fn Graph.try_merge(edit self, g: Id, h: Id) -> ignorable Bool {
 
   if @merge_saving(g, h) is none { return false }
   proof saving_has_no_order(self, g, h)
+  proof if @has_shortest_forms() {
+    merge_needs_edges(self, g, h)
+    merge_needs_edges(self, h, g)
+  }
+
   (kept, gone) = @heavier_first(g, h)
   @merge(kept, gone)
   true
@@ -227,6 +236,17 @@ pub fn Graph.merge(edit self, kept: Id, gone: Id) {
 // Moves `gone` into `kept`, whatever that costs, since a move may have saved more by its split.
 fn Graph.join(edit self, kept: Id, gone: Id) {
   require kept != gone, kept < @encoding.node_count(), gone < @encoding.node_count()
+  claim @encoding.groups.has_joined(old @encoding.groups, kept, gone)
+  claim every node, group in old @encoding.groups.group_of {
+    @group_of(Id(node)) == if group == gone { kept } else { group }
+  }
+
+  claim @encoding.has_same_edges(old @encoding)
+  claim if (old self).has_shortest_forms() { @has_shortest_forms() }
+
+  claim if (old self).has_shortest_forms() {
+    @entry_count() == (old self).entry_count() - (old self).true_saving(kept, gone)
+  }
 
   @link_as_merged(kept, gone)
   @encoding.merge(kept, gone)

@@ -4,6 +4,13 @@ import ./pairs { Id }
 
 // A removed node leaves a gap, and its id is never used again, so no other node's id changes.
 pub type Names<Node: Key + Copy + Owned> { ids: Map<Node, Id>, nodes: List<Node?> }
+  claim @nodes.size <= 1 << 32
+  claim every node: Node {
+    if @ids.get(node) is some(id) { id < @nodes.size and @nodes[id] == some(node) }
+  }
+  claim every id, name in @nodes {
+    if name is some(node) { @ids.get(node) is some(found) and found == id }
+  }
 
 pub fn Names.new() -> Names<Node> { Names { ids: Map(), nodes: [] } }
 
@@ -14,14 +21,45 @@ pub fn Names.id_of(self, node: Node) -> Id? { @ids.get(node) }
 
 pub fn Names.has_id(self, id: Id) -> Bool { id < @nodes.size and @nodes[id] is not none }
 
+pub spec fn Names.node_at(self, id: Id) -> Node? {
+  if id < @nodes.size { @nodes[id] } else { none }
+}
+
 pub fn Names.name_of(self, id: Id) -> Node {
+  claim @id_of(result) == id
+
   @nodes[id] else panic("a removed node is in no edge, and shares no group")
 }
 
-pub fn Names.in_order(self) -> List<Node> { @nodes.filter_map(node => node) }
+pub fn Names.in_order(self) -> List<Node> {
+  claim result == @list()
+  claim every node: Node { result.has(node) == (@id_of(node) is not none) }
+  claim result.all_distinct(node => node)
+
+  proof listing_has_each_once(self, @nodes.size)
+  @nodes.filter_map(node => node)
+}
+
+pub spec fn Names.list(self) -> [Node] {
+  opaque
+  @nodes.filter_map(node => node)
+}
 
 // Gives a node the next id, and returns true, unless it already has one.
 pub fn Names.add(edit self, node: Node) -> Bool {
+  claim result == ((old self).id_of(node) is none)
+  claim if result {
+    @count() == (old self).count() + 1
+      and @list() == (old self).list() + [node]
+      and @id_of(node) is some(id)
+      and id == (old self).count()
+  } else {
+    identical(self, old self)
+  }
+
+  claim every other: Node { other == node or @id_of(other) == (old self).id_of(other) }
+  claim every id: Id { @has_id(id) == ((old self).has_id(id) or @id_of(node) == id) }
+
   if @ids.has(node) { return false }
   @ids[node] = Id(@nodes.size)
   @nodes.push(some(node))
@@ -30,7 +68,47 @@ pub fn Names.add(edit self, node: Node) -> Bool {
 
 // Returns the id that the node had, if any.
 pub fn Names.remove(edit self, node: Node) -> Id? {
-  id = try @ids.swap_remove(node)
+  claim result == (old self).id_of(node) and @count() == (old self).count()
+  claim if result is none { identical(self, old self) }
+  claim every other: Node {
+    @id_of(other) == if other == node { none } else { (old self).id_of(other) }
+  }
+
+  claim if result is not none { @list() == (old self).list().filter(other => other != node) }
+
+  id = try @id_of(node)
+  @ids.swap_remove(node)
   @nodes[id] = none
+  proof gap_leaves_out(old @nodes, @nodes, node)
   id
+}
+
+proof fn listing_has_each_once<Node: Key + Copy + Owned>(names: Names<Node>, count: Int) {
+  require 0 <= count <= names.nodes.size
+
+  spec listed = names.nodes[..count].filter_map(node => node)
+  claim every node: Node {
+    listed.has(node) == (names.id_of(node) is some(id) and id < count)
+  }
+
+  claim listed.all_distinct(node => node)
+
+  if count > 0 {
+    listing_has_each_once(names, count - 1)
+    prove names.nodes[..count] == names.nodes[..count - 1] + [names.nodes[count - 1]]
+  }
+}
+
+proof fn gap_leaves_out<Node: Exact + Equal>(before: [Node?], after: [Node?], node: Node) {
+  require after.size == before.size
+  require every at, name in before {
+    after[at] == if name == some(node) { none } else { name }
+  }
+
+  claim after.filter_map(name => name)
+    == before.filter_map(name => name).filter(other => other != node)
+
+  if before.size > 0 {
+    gap_leaves_out(before[..before.size - 1], after[..after.size - 1], node)
+  }
 }

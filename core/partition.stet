@@ -66,6 +66,25 @@ pub spec fn Partition.has_joined(self, before: Partition, g: Id, h: Id) -> Bool 
   }
 }
 
+// Whether these are the groups of `before`, except that the nodes have gone together to the group
+// `to`, or to a new one if that's none.
+pub spec fn Partition.has_moved(self, before: Partition, nodes: [Id], to: Id?) -> Bool {
+  every a: Id {
+    every b: Id {
+      @are_together(a, b)
+        == if nodes.has(a) == nodes.has(b) {
+          nodes.has(a) or before.are_together(a, b)
+        } else {
+          to is some(group) and before.is_in(if nodes.has(a) { b } else { a }, group)
+        }
+    }
+  }
+}
+
+pub spec fn Partition.is_alone(self, node: Id) -> Bool {
+  every other: Id { other == node or not @are_together(node, other) }
+}
+
 pub fn Partition.add_node(edit self) -> Id {
   claim result == old @group_of.size and @group_of == old @group_of + [result]
 
@@ -118,6 +137,18 @@ pub fn Partition.split(edit self, group: Id, nodes: [Id], fresh: Id) {
   claim @has_split(old self, group, nodes, fresh)
 
   for at, node in nodes {
+    invariant @members.size == old @members.size and @group_of.size == old @group_of.size
+    invariant every g, members in @members { g == group or members == (old @members)[g] }
+    invariant @members[group].size == (old @members)[group].size - at
+    invariant @members[group].all_distinct(id => id)
+    invariant every id: Id {
+      @members[group].has(id) == ((old self).is_in(id, group) and not nodes[..at].has(id))
+    }
+
+    invariant every id, g in old @group_of {
+      @group_of[id] == if nodes[..at].has(Id(id)) { fresh } else { g }
+    }
+
     remove_member(edit @members[group], edit @positions, node)
     @group_of[node] = fresh
     @positions[node] = u32(at)
@@ -130,6 +161,10 @@ pub fn Partition.split(edit self, group: Id, nodes: [Id], fresh: Id) {
 }
 
 fn remove_member(edit members: List<Id>, edit positions: List<u32>, node: Id) {
+  proved require members.all_distinct(id => id)
+  claim members.all_distinct(id => id) and members.size == old members.size - 1
+  claim every id: Id { members.has(id) == ((old members).has(id) and id != node) }
+
   at = positions[node]
   if members.swap_remove(at) != node { panic("each node's position is kept up to date") }
   if members.get(at) is some(moved) { positions[moved] = at }

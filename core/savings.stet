@@ -41,7 +41,7 @@ spec fn saved_on(before: Graph, after: Graph, g: Id, h: Id) -> Int {
 
 proof fn merge_saves(before: Graph, after: Graph, kept: Id, gone: Id) {
   require before.has_shortest_forms(), after.has_shortest_forms()
-  require after.has_merged(before, kept, gone), before.has_pair(kept, gone)
+  require after.has_added_up(before, kept, gone), before.has_pair(kept, gone)
   require after.encoding.node_count() == before.encoding.node_count()
   claim after.entry_count() == before.entry_count() - before.true_saving(kept, gone)
 
@@ -67,7 +67,7 @@ proof fn merge_saves(before: Graph, after: Graph, kept: Id, gone: Id) {
 }
 
 proof fn merge_saves_on_each_pair(before: Graph, after: Graph, kept: Id, gone: Id) {
-  require after.has_merged(before, kept, gone)
+  require after.has_added_up(before, kept, gone)
   claim every g: Id {
     every h: Id {
       saved_on(before, after, g, h) == saved_on(before, after, h, g)
@@ -148,4 +148,17 @@ proof fn the_rest_save_nothing(graph: Graph, g: Id, h: Id, heavy: Id, light: Id,
     other => graph.saving_outside(g, h, other),
     other => graph.saving_if_done(g, h, done, other),
   )
+}
+
+// A merge only saves anything if both groups have edges, so it never takes in an isolated node.
+proof fn merge_needs_edges(graph: Graph, g: Id, h: Id) {
+  require graph.has_shortest_forms(), graph.has_pair(g, h), g != h, graph.true_saving(g, h) > 0
+  claim every node in graph.members(g) { not graph.encoding.is_isolated(node) }
+
+  if graph.members(g).first_where(node => graph.encoding.is_isolated(node)) is some(node) {
+    isolated_node_has_no_pairs(graph, node)
+    the_rest_save_nothing(graph, g, h, h, g, [])
+    nothing_is_added_up(graph, g, h)
+    prove graph.saving_inside(g, h) <= 0
+  }
 }

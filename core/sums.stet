@@ -121,7 +121,7 @@ pub proof fn pair_sum_changed(
 }
 
 // If only the pairs that have this id count, their sum is one over its partners.
-proof fn pair_sum_of_one(count: Int, id: Id, f: fn(Id, Id) -> Int) {
+pub proof fn pair_sum_of_one(count: Int, id: Id, f: fn(Id, Id) -> Int) {
   require id < count
   require every a in ids(count) {
     every b in ids(count) { f(a, b) == f(b, a) and (a == id or b == id or f(a, b) == 0) }
@@ -225,6 +225,64 @@ pub proof fn sum_of_subset(count: Int, subset: [Id], f: fn(Id) -> Int) {
   claim ids(count).sum(f) == subset.sum(f)
 
   sum_of_listed(count, subset, f)
+}
+
+// A list's sum is the whole sum if the terms that it leaves out are 0, and no less if they're
+// below.
+pub proof fn sum_of_most(count: Int, listed: [Id], f: fn(Id) -> Int) {
+  require listed.all_distinct(id => id), every id in listed { id < count or f(id) == 0 }
+  claim if every id in ids(count) { listed.has(id) or f(id) <= 0 } {
+    ids(count).sum(f) <= listed.sum(f)
+  }
+
+  claim if every id in ids(count) { listed.has(id) or f(id) == 0 } {
+    ids(count).sum(f) == listed.sum(f)
+  }
+
+  within = listed.filter(id => id < count)
+  prove within.sum(f) == listed.sum(f)
+  sum_of_listed(count, within, f)
+  if every id in ids(count) { listed.has(id) or f(id) <= 0 } {
+    sum_le(ids(count), f, id => if within.has(id) { f(id) } else { 0 })
+  }
+
+  if every id in ids(count) { listed.has(id) or f(id) == 0 } { sum_of_subset(count, within, f) }
+}
+
+// Whether each id of the whole is in just one of its two parts, in any order.
+pub spec fn is_divided(whole: [Id], first: [Id], second: [Id]) -> Bool {
+  whole.all_distinct(id => id)
+    and first.all_distinct(id => id)
+    and second.all_distinct(id => id)
+    and every id: Id {
+      Int(whole.has(id)) == Int(first.has(id)) + Int(second.has(id))
+    }
+}
+
+pub proof fn sum_of_parts(whole: [Id], first: [Id], second: [Id], f: fn(Id) -> Int) {
+  require is_divided(whole, first, second)
+  claim whole.sum(f) == first.sum(f) + second.sum(f)
+
+  count = 1 << 32
+  sum_of_listed(count, whole, f)
+  sum_of_listed(count, first, f)
+  sum_of_listed(count, second, f)
+  sum_of_both(
+    ids(count),
+    id => if first.has(id) { f(id) } else { 0 },
+    id => if second.has(id) { f(id) } else { 0 },
+    id => if whole.has(id) { f(id) } else { 0 },
+  )
+}
+
+// It makes no difference which of two lists is searched for the other's ids.
+pub proof fn count_of_shared(first: [Id], second: [Id]) {
+  require first.all_distinct(id => id), second.all_distinct(id => id)
+  claim first.sum(id => Int(second.has(id))) == second.sum(id => Int(first.has(id)))
+
+  count = 1 << 32
+  sum_of_subset(count, first, id => Int(first.has(id) and second.has(id)))
+  sum_of_subset(count, second, id => Int(first.has(id) and second.has(id)))
 }
 
 proof fn sum_of_listed(count: Int, listed: [Id], f: fn(Id) -> Int) {

@@ -14,6 +14,10 @@ spec fn count_in(rows: [Map<Id, Int>], g: Id, h: Id) -> Int {
 
 pub spec fn Tally.count(self, g: Id, h: Id) -> Int { count_in(@rows, g, h) }
 
+pub spec fn Tally.partners(self, group: Id) -> [Id] {
+  if group < @rows.size { @rows[group].keys() } else { [] }
+}
+
 pub fn Tally.new() -> Tally { Tally { rows: [] } }
 
 pub fn Tally.get(self, g: Id, h: Id) -> Int {
@@ -63,9 +67,19 @@ pub fn Tally.merge(edit self, kept: Id, gone: Id) {
 // Counts some edges of `group` as edges of `fresh`: those with each other group or with what's left
 // of `group`, and those inside `fresh`.
 pub fn Tally.split(edit self, group: Id, fresh: Id, outside: Map<Id, Int>, inside: Int) {
+  claim @has_split(old self, group, fresh, other => outside.get(other) else 0, inside)
+
   @add(group, group, -inside)
   @add(fresh, fresh, inside)
   for other, edges in outside {
+    invariant @has_split(
+      old self,
+      group,
+      fresh,
+      g => if _rest.has(g) { 0 } else { outside.get(g) else 0 },
+      inside,
+    )
+
     @add(group, other, -edges)
     @add(fresh, other, edges)
   }
@@ -73,8 +87,28 @@ pub fn Tally.split(edit self, group: Id, fresh: Id, outside: Map<Id, Int>, insid
 
 // Forgets all of a group's edges, and returns how many it had.
 pub fn Tally.remove_all(edit self, group: Id) -> Int {
+  claim result == (old self).partners(group).sum(other => (old self).count(group, other))
+  claim every g: Id {
+    every h: Id {
+      @count(g, h) == if g == group or h == group { 0 } else { (old self).count(g, h) }
+    }
+  }
+
   var total = 0
-  for other in @rows[group].keys() {
+  others = @rows[group].keys()
+  for at, other in others {
+    invariant total == others[..at].sum(g => (old self).count(group, g))
+    invariant every g: Id {
+      every h: Id {
+        @count(g, h)
+          == if (g == group and others[..at].has(h)) or (h == group and others[..at].has(g)) {
+            0
+          } else {
+            (old self).count(g, h)
+          }
+      }
+    }
+
     edges = @get(group, other)
     @add(group, other, -edges)
     total += edges
@@ -116,4 +150,35 @@ pub spec fn Tally.has_moved(self, before: Tally, kept: Id, gone: Id, pending: [I
 
 pub spec fn Tally.count_inside(self, g: Id, h: Id) -> Int {
   @count(g, g) + @count(g, h) + @count(h, h)
+}
+
+pub spec fn Tally.has_split(
+  self,
+  before: Tally,
+  group: Id,
+  fresh: Id,
+  outside: fn(Id) -> Int,
+  inside: Int,
+) -> Bool {
+  every g: Id {
+    every h: Id {
+      @count(g, h)
+        == before.count(g, h)
+          + share(g, h, fresh, outside, inside)
+          - share(g, h, group, outside, inside)
+    }
+  }
+}
+
+// How many of the edges that change hands are between g and h, while `owner` has them.
+spec fn share(g: Id, h: Id, owner: Id, outside: fn(Id) -> Int, inside: Int) -> Int {
+  if g == owner and h == owner {
+    inside + outside(owner)
+  } else if g == owner {
+    outside(h)
+  } else if h == owner {
+    outside(g)
+  } else {
+    0
+  }
 }

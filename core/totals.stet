@@ -66,7 +66,7 @@ proof fn exceptions_by_groups(graph: Graph) {
     }
   } by {
     prove graph.has_true_count(g, h)
-    exceptions_between(encoding, g, h)
+    exceptions_between(encoding, g, h, graph.members(g), graph.members(h), g == h)
   }
 
   size_is_count(encoding.exceptions)
