@@ -48,19 +48,13 @@ pub fn Summary.regroup(edit self, search: Search = Search {}) -> ignorable List<
 
   var moves = List<Move<Node>>()
   for (nodes, destination) in @plan_moves(search) {
-    invariant @has_same_edges(old self) and @nodes() == (old self).nodes()
-    invariant @has_made(old self, moves) and every move in moves { move.entries_saved > 0 }
     invariant @saving().entries()
       == (old self).saving().entries() - moves.sum(move => move.entries_saved)
     invariant if moves.is_empty() { identical(self, old self) }
 
-    spec before = self
-    spec made = moves
     entries = @saving().entries()
     if not @try_move(nodes, destination) { panic("a move saves as much here as in the copy") }
     moves.push(Move { nodes, destination, entries_saved: entries - @saving().entries() })
-    prove moves[..moves.size - 1] == made
-    proof one_more_is_made(old self, before, self, moves)
   }
 
   moves
@@ -156,17 +150,6 @@ pub spec fn Summary.are_together_after(self, moves: [Move<Node>], x: Node, y: No
     last.destination is :group_of(host)
       and @are_together_after(earlier, host, if last.nodes.has(x) { y } else { x })
   }
-}
-
-proof fn one_more_is_made<Node: Key + Copy + Owned>(
-  first: Summary<Node>,
-  before: Summary<Node>,
-  after: Summary<Node>,
-  moves: [Move<Node>],
-) {
-  require moves.last() is some(last) and after.has_moved(before, last.nodes, last.destination)
-  require before.has_made(first, moves[..moves.size - 1])
-  claim after.has_made(first, moves)
 }
 
 proof fn names_follow_move<Node: Key + Copy + Owned>(

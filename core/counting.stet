@@ -37,8 +37,6 @@ pub proof fn arcs_of_parts(graph: Encoding, whole: [Id], first: [Id], second: [I
 
   sum_of_parts(whole, first, second, a => degree(graph, a, other))
   arcs_have_no_order(graph, whole, other)
-  arcs_have_no_order(graph, first, other)
-  arcs_have_no_order(graph, second, other)
 }
 
 pub proof fn arcs_have_no_order(graph: Encoding, left: [Id], right: [Id]) {
@@ -58,13 +56,9 @@ pub proof fn arcs_inside_are_even(graph: Encoding, nodes: [Id]) {
 
   if nodes.last() is some(last) {
     rest = nodes[..nodes.size - 1]
-    prove nodes == rest + [last]
     arcs_inside_are_even(graph, rest)
     arcs_of_joined(graph, rest, [last], nodes)
-    arcs_of_joined(graph, rest, [last], rest)
-    arcs_of_joined(graph, rest, [last], [last])
     arcs_have_no_order(graph, rest, [last])
-    arcs_of_no_edges(graph, [last], [last])
   }
 }
 

@@ -257,11 +257,9 @@ pub proof fn isolated_node_has_no_pairs(graph: Graph, node: Id) {
     graph.tally.count(group, other) == 0 and not graph.encoding.links.has(group, other)
   }
 
-  prove every member in graph.members(group) { member == node }
   prove every other: Id {
     graph.tally.count(group, other) == 0 and graph.room(group, other) >= 0
   } by {
-    prove graph.has_true_count(group, other)
     arcs_of_no_edges(graph.encoding, graph.members(group), graph.members(other))
   }
 }

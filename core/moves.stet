@@ -72,7 +72,6 @@ pub fn Graph.isolate(edit self, node: Id) {
   claim if (old self).has_shortest_forms() { @has_shortest_forms() }
 
   subgroup = Subgroup.of(@encoding, Set.of([node])) else panic("one node is in one group")
-  prove subgroup.nodes == [node]
   @move(subgroup, none)
   @remove_edges(node)
 }
@@ -87,9 +86,6 @@ fn Graph.remove_edges(edit self, node: Id) {
   @edge_count -= @tally.remove_all(group)
   @encoding.remove_edges(node)
   proof if (old self).has_true_counts() { removal_keeps_counts(old self, self, node, group) }
-  prove every other: Id {
-    not @should_link(group, other) and not @should_link(other, group)
-  }
 }
 
 // The number of entries that a move would save, or none unless it would save some. It takes time in
@@ -218,7 +214,6 @@ pub fn Graph.close_partners(self, group: Id, size: Int) -> List<Id> {
   var close = List<Id>()
   for other, edges in partners {
     invariant close.all_distinct(id => id) and every id in close { not _rest.has(id) }
-    invariant every id: Id { _rest.has(id) or close.has(id) or @is_far(group, id, size) }
 
     if 2 * edges >= size { close.push(other) }
   }
@@ -289,10 +284,7 @@ fn Graph.split(edit self, subgroup: Subgroup) -> Id {
   proof if (old self).has_true_counts() { split_keeps_counts(old self, self, subgroup, fresh) }
   @choose_forms(subgroup.group)
   @choose_forms(fresh)
-  proof if (old self).has_shortest_forms() {
-    links_have_no_order(self, subgroup.group, fresh)
-    split_keeps_forms(old self, self, subgroup, fresh)
-  }
+  proof if (old self).has_shortest_forms() { split_keeps_forms(old self, self, subgroup, fresh) }
 
   fresh
 }
@@ -311,8 +303,6 @@ fn Graph.choose_forms(edit self, group: Id) {
   others = @close_partners(group, size) + @encoding.links.rows[group].keys()
   proof if @has_true_counts() { far_partners_are_listed(self, group) }
   for at, other in others {
-    invariant identical(@encoding.groups, old @encoding.groups) and identical(@tally, old @tally)
-    invariant @encoding.has_same_edges(old @encoding) and @has_same_other_links(old self, group)
     invariant every g: Id {
       @encoding.links.has(group, g)
         == if others[..at].has(g) {

@@ -36,7 +36,6 @@ pub fn Names.in_order(self) -> List<Node> {
   claim every node: Node { result.has(node) == (@id_of(node) is not none) }
   claim result.all_distinct(node => node)
 
-  proof listing_has_each_once(self, @nodes.size)
   @nodes.filter_map(node => node)
 }
 
@@ -81,22 +80,6 @@ pub fn Names.remove(edit self, node: Node) -> Id? {
   @nodes[id] = none
   proof gap_leaves_out(old @nodes, @nodes, node)
   id
-}
-
-proof fn listing_has_each_once<Node: Key + Copy + Owned>(names: Names<Node>, count: Int) {
-  require 0 <= count <= names.nodes.size
-
-  spec listed = names.nodes[..count].filter_map(node => node)
-  claim every node: Node {
-    listed.has(node) == (names.id_of(node) is some(id) and id < count)
-  }
-
-  claim listed.all_distinct(node => node)
-
-  if count > 0 {
-    listing_has_each_once(names, count - 1)
-    prove names.nodes[..count] == names.nodes[..count - 1] + [names.nodes[count - 1]]
-  }
 }
 
 proof fn gap_leaves_out<Node: Exact + Equal>(before: [Node?], after: [Node?], node: Node) {

@@ -137,16 +137,9 @@ pub fn Partition.split(edit self, group: Id, nodes: [Id], fresh: Id) {
   claim @has_split(old self, group, nodes, fresh)
 
   for at, node in nodes {
-    invariant @members.size == old @members.size and @group_of.size == old @group_of.size
-    invariant every g, members in @members { g == group or members == (old @members)[g] }
-    invariant @members[group].size == (old @members)[group].size - at
-    invariant @members[group].all_distinct(id => id)
+    // The group keeps just the members that haven't left yet, though not in their old order.
     invariant every id: Id {
       @members[group].has(id) == ((old self).is_in(id, group) and not nodes[..at].has(id))
-    }
-
-    invariant every id, g in old @group_of {
-      @group_of[id] == if nodes[..at].has(Id(id)) { fresh } else { g }
     }
 
     remove_member(edit @members[group], edit @positions, node)

@@ -159,6 +159,5 @@ proof fn merge_needs_edges(graph: Graph, g: Id, h: Id) {
     isolated_node_has_no_pairs(graph, node)
     the_rest_save_nothing(graph, g, h, h, g, [])
     nothing_is_added_up(graph, g, h)
-    prove graph.saving_inside(g, h) <= 0
   }
 }

@@ -104,26 +104,12 @@ spec fn Graph.is_far(self, group: Id, other: Id, size: Int) -> Bool {
   @tally.count(group, other) == 0 or 2 * @tally.count(group, other) < size
 }
 
-proof fn far_pair_is_listed(graph: Graph, group: Id, other: Id, size: Int) {
-  require graph.has_true_tally(), size >= 0, graph.is_far(group, other, size)
-  claim not is_link_shorter(graph.tally.count(group, other), size * graph.members(other).size)
-
-  prove graph.has_true_count(group, other)
-
-  arcs_of_no_edges(graph.encoding, graph.members(group), graph.members(other))
-}
-
 proof fn far_partners_are_listed(graph: Graph, group: Id) {
   require graph.has_true_tally()
 
   spec size = graph.members(group).size
   claim every other: Id {
     not graph.is_far(group, other, size) or not graph.should_link(group, other)
-  } by {
-    if graph.is_far(group, other, size) {
-      far_pair_is_listed(graph, group, other, size)
-      prove size * (size - 1) / 2 >= size - 1
-    }
   }
 }
 
@@ -139,15 +125,7 @@ proof fn leaving_the_rest_saves_nothing(graph: Graph, subgroup: Subgroup, done: 
   claim graph.true_split_saving(subgroup)
     == graph.split_inside(subgroup) + done.sum(id => graph.split_outside(subgroup, id))
 
-  prove every other: Id { done.has(other) or graph.split_outside(subgroup, other) == 0 } by {
-    if not done.has(other) and other != subgroup.group {
-      far_pair_is_listed(graph, subgroup.group, other, subgroup.rest_size)
-      own_room = subgroup.room(graph.encoding.groups, other)
-      prove own_room >= 0
-        and graph.room(subgroup.group, other) - own_room
-          == subgroup.rest_size * graph.members(other).size
-    }
-  }
+  prove every other: Id { done.has(other) or graph.split_outside(subgroup, other) == 0 }
 
   sum_of_most(graph.encoding.node_count(), done, id => graph.split_outside(subgroup, id))
 }
@@ -169,8 +147,6 @@ proof fn joining_the_rest_saves_nothing(graph: Graph, subgroup: Subgroup, h: Id,
     done.has(other)
       or (graph.join_outside(subgroup, h, other) <= 0
         and (graph.encoding.links.has(h, other) or graph.join_outside(subgroup, h, other) == 0))
-  } by {
-    prove other == subgroup.group or subgroup.room(graph.encoding.groups, other) >= 0
   }
 
   sum_of_most(graph.encoding.node_count(), done, id => graph.join_outside(subgroup, h, id))
@@ -249,7 +225,6 @@ proof fn split_keeps_counts(before: Graph, after: Graph, subgroup: Subgroup, fre
 
   same_edges_keep_count(before.encoding, after.encoding)
   split_divides(before, after, subgroup, fresh)
-  prove is_divided(before.members(subgroup.group), after.members(subgroup.group), subgroup.nodes)
   prove every g: Id {
     every h: Id { after.has_true_count(g, h) }
   } by {
@@ -279,19 +254,14 @@ proof fn split_keeps_count(
   arcs_of_same_edges(encoding, after.encoding, after.members(g), after.members(h))
   arcs_have_no_order(encoding, after.members(g), after.members(h))
   if (g == group or g == fresh) and (h == group or h == fresh) {
-    prove before.has_true_count(group, group)
     arcs_of_parts(encoding, whole, rest, nodes, whole)
     arcs_of_parts(encoding, whole, rest, nodes, rest)
     arcs_of_parts(encoding, whole, rest, nodes, nodes)
-    arcs_have_no_order(encoding, rest, nodes)
-    prove arcs(encoding, nodes, rest) == subgroup.count(group)
-    prove arcs(encoding, rest, rest) == 2 * after.tally.count(group, group)
   } else if g == group or g == fresh or h == group or h == fresh {
     other = if g == group or g == fresh { h } else { g }
     prove before.has_true_count(group, other)
     arcs_of_parts(encoding, whole, rest, nodes, before.members(other))
     prove arcs(encoding, nodes, after.members(other)) == after.tally.count(fresh, other)
-    prove arcs(encoding, rest, after.members(other)) == after.tally.count(group, other)
   } else {
     prove before.has_true_count(g, h)
   }
@@ -410,8 +380,6 @@ proof fn rooms_after_split(before: Graph, after: Graph, subgroup: Subgroup, fres
   claim every x: Id {
     x == fresh or x == g or before.room(g, x) == after.room(g, x) + after.room(fresh, x)
   }
-
-  pairs_of_sum(subgroup.rest_size, subgroup.nodes.size)
 }
 
 proof fn removal_keeps_counts(before: Graph, after: Graph, node: Id, group: Id) {
@@ -431,14 +399,12 @@ proof fn removal_keeps_counts(before: Graph, after: Graph, node: Id, group: Id) 
 
   claim after.has_true_counts()
 
-  prove every member in before.members(group) { member == node }
   prove every g: Id {
     every h: Id { after.has_true_count(g, h) }
   } by {
     if g == group or h == group {
       arcs_of_no_edges(after.encoding, after.members(g), after.members(h))
     } else {
-      prove before.has_true_count(g, h)
       arcs_of_same_edges(before.encoding, after.encoding, after.members(g), after.members(h))
     }
   }
@@ -460,7 +426,6 @@ proof fn removal_keeps_counts(before: Graph, after: Graph, node: Id, group: Id) 
     other => before.tally.count(group, other),
   )
   prove every other: Id { other < count or before.tally.count(group, other) == 0 } by {
-    prove before.has_true_count(group, other)
     arcs_of_no_edges(before.encoding, before.members(group), before.members(other))
   }
 

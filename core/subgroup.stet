@@ -198,14 +198,6 @@ proof fn counts_are_true(encoding: Encoding, chosen: Set<Id>, subgroup: Subgroup
   rest = outside(encoding.groups, chosen, group, group)
   rest_of_group(encoding.groups, chosen, group)
   arcs_of_parts(encoding, encoding.groups.members_of(group), rest, nodes, nodes)
-  prove subgroup.count(group) == arcs(encoding, nodes, rest)
-  prove every other: Id {
-    other == group
-      or subgroup.count(other) == arcs(encoding, nodes, encoding.groups.members_of(other))
-  } by {
-    prove subgroup.count(other)
-      == arcs(encoding, nodes, outside(encoding.groups, chosen, group, other))
-  }
 }
 
 proof fn edges_inside(encoding: Encoding, chosen: Set<Id>, group: Id) {
@@ -221,7 +213,6 @@ proof fn edges_inside(encoding: Encoding, chosen: Set<Id>, group: Id) {
   ends_are_exceptions(encoding, nodes, nodes, end => chosen.has(end))
   exceptions_between(encoding, group, group, nodes, nodes, true)
   arcs_inside_are_even(encoding, nodes)
-  prove possible * 2 == nodes.size * (nodes.size - 1)
 }
 
 proof fn edges_outside(encoding: Encoding, chosen: Set<Id>, group: Id, other: Id) {

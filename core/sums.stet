@@ -55,9 +55,6 @@ proof fn sum_same_up_to(count: Int, f: fn(Id) -> Int, new_count: Int, g: fn(Id) 
   }
 
   claim ids(new_count).sum(g) == ids(count).sum(f)
-
-  rest = ids(new_count)[ids(count).size..]
-  prove rest.sum(g) == 0
 }
 
 pub proof fn pair_sum_le(count: Int, f: fn(Id, Id) -> Int, g: fn(Id, Id) -> Int) {
@@ -240,7 +237,6 @@ pub proof fn sum_of_most(count: Int, listed: [Id], f: fn(Id) -> Int) {
   }
 
   within = listed.filter(id => id < count)
-  prove within.sum(f) == listed.sum(f)
   sum_of_listed(count, within, f)
   if every id in ids(count) { listed.has(id) or f(id) <= 0 } {
     sum_le(ids(count), f, id => if within.has(id) { f(id) } else { 0 })
@@ -267,12 +263,6 @@ pub proof fn sum_of_parts(whole: [Id], first: [Id], second: [Id], f: fn(Id) -> I
   sum_of_listed(count, whole, f)
   sum_of_listed(count, first, f)
   sum_of_listed(count, second, f)
-  sum_of_both(
-    ids(count),
-    id => if first.has(id) { f(id) } else { 0 },
-    id => if second.has(id) { f(id) } else { 0 },
-    id => if whole.has(id) { f(id) } else { 0 },
-  )
 }
 
 // It makes no difference which of two lists is searched for the other's ids.
