@@ -32,6 +32,10 @@ None.
 - Adding an edge adds any node that's new, in a group of its own. Removing one keeps its nodes.
 - An edit never moves a node to another group.
 - Moving a whole group to a new group is refused, since it saves nothing.
+- Regrouping reports a merge as a move of the smaller group. If two destinations save as much, it
+  prefers a new group, and then the larger one.
+- Summaries with the same description give the same moves, so saving and restoring doesn't change
+  what a regrouping does.
 - A node that's removed and added again is a new node: alone, last in order and with no edges.
 - A node that's alone in its group, or is in no exception, is never a misfit. Of two misfits that
   tie, the one that was added first comes first.

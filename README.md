@@ -35,9 +35,13 @@ demo/main.stet is a longer example. Build it with `stet build demo/main.stet -o 
 | `expand()` | Returns every edge. |
 | `saving()` | Counts the edges, links and exceptions, and gives the `fraction()` saved. |
 | `misfits(limit)` | Returns the nodes that fit their groups worst: those in the most exceptions. |
+| `explain(node)` | Returns a node's `missing` and `listed` neighbors, or none for an unknown node. |
 | `add_edge(a, b)`, `remove_edge(a, b)`, `add_node(node)` | Edits the graph, and returns whether it changed. |
+| `remove_node(node)` | Removes a node with its edges, and returns whether it was there. |
 | `merge_similar()` | Searches for more merges, as after a batch of edits. |
 | `try_merge(a, b)` | Merges two nodes' groups, if that saves an entry. |
+| `try_move(nodes, destination)` | Moves members of one group to `:group_of(node)` or `:new_group`, if that saves an entry. |
+| `regroup()` | Searches for moves that save entries, makes them and returns them in order. |
 | `describe()` | Returns the groups, links and exceptions as plain data, which `json.encode` can write. |
 | `Summary.restore(description)` | Rebuilds a summary, or fails with a `BadDescription`. |
 
@@ -47,8 +51,52 @@ give each node a source and a target, as in `((a, false), (b, true))` for an edg
 Read a saved description with `json.decode_strict`. Plain `json.decode` skips a list whose name is
 damaged, and so gives another graph.
 
-Groups are never split. If many edits have worn the saving down, start again from
-`Summary.of(summary.expand())`, and add back any nodes that have no edges.
+## Keeping a summary up to date
+Edits move nobody, and `merge_similar` splits no group, so edits wear the saving down. `regroup`
+wins it back, and says who moved.
+
+```stet
+var summary = Summary.of([(1, 7), (1, 8), (2, 7), (2, 8), (3, 7), (3, 8), (4, 9), (5, 9)])
+for system in [7, 8] { summary.remove_edge(3, system) }
+summary.add_edge(3, 9)
+Console.print("{summary.explain(3)?.listed else []}")  // [9]
+
+// This is the same as summary.try_move([3], :group_of(4)).
+for move in summary.regroup() {
+  Console.print("{move.nodes} saved {move.entries_saved}")  // [3] saved 3
+}
+
+summary.remove_node(1)
+Console.print("{summary.describe().groups}")  // [[7, 8], [2], [3, 4, 5], [9]]
+```
+
+`try_move` changes nothing and returns false if the move saves nothing, if it names no node, an
+unknown node or members of different groups, or if its destination is unknown or is their own group.
+
+`regroup` tries whole groups, each set of twins within a group, and single nodes, with a group's
+worst misfits first. Each `Move` has its `nodes`, its `destination` and its `entries_saved`, and
+passing them to `try_move` in order on the earlier summary gives the same groups. It takes a
+`Search` too. Each move is tried against a new group and up to `candidates` others, and in the first
+`rounds` passes, against one more that's found by a sketch. It makes at most `rounds + candidates`
+passes, and stops at one that finds nothing. If `candidates` is at least the number of nodes, those
+bounds are lifted, and no move of the three kinds that would save an entry is left.
+
+| Call | Its time is in proportion to |
+|-|-|
+| `explain` | The node's exceptions. |
+| `try_move` | The nodes, their exceptions and the number of groups that their group has any edge to. An accepted move to another group adds the cost of a merge. |
+| `remove_node` | The node's exceptions and the number of groups that its group has any edge to. It doesn't depend on the size of the group. |
+| `regroup` | The nodes and entries, times `candidates`, in each pass. With a candidate for every node, a pass may compare each set of twins with every group. |
+
+Like an edit, a move or a removal also rewrites the exceptions of any pair that it tips into its
+other form. None of them expands a link. `regroup` searches a copy of the summary, so it needs that
+much memory again while it runs. In bench/main.stet, one node in 20 changes its neighbors.
+Regrouping then took about half as long as a new summary on the blocks and communities, as long on
+the web pages, and almost three times as long on the random graph. A removal took under 50 µs.
+
+A removed node's value and edges are freed, but its number is never used again. That holds about 230
+bytes for as long as the summary lives, and calls that visit every node still step over it.
+`Summary.restore(summary.describe())` frees those, and lists the nodes group by group.
 
 ## The search and its cost
 Two nodes are **twins** if they have exactly the same neighbors, leaving each other aside. Put each
@@ -66,7 +114,7 @@ sets both of those limits, and if it's at least the number of nodes, no merge th
 entry is left. With no rounds and no candidates, nothing is merged.
 
 bench/main.stet gave these times on one core, for generated graphs of about five million edges.
-The search holds the whole graph in memory, and the run peaked at 2.5 GB.
+The search holds the whole graph in memory, and peaked at 2.5 GB, or 3.2 GB with a regrouping.
 
 | Graph | Saving | Time |
 |-|-:|-:|
@@ -83,24 +131,33 @@ which rewrites that pair's exceptions. `try_merge` does that too for each pair t
 **Proved,** for nodes of type Int and for calls that return:
 - **Edges.** A new summary has exactly the edges that it was given. `expand` returns each edge once
   and nothing else, and `neighbors` does the same for a node's neighbors. An edit changes the named
-  edge and no other, and no merge or search changes any. A refused self-loop, removal or merge
-  changes nothing.
+  edge and no other, and no merge, move, search or regrouping changes any. A refused self-loop,
+  removal, merge or move changes nothing.
 - **Nodes and groups.** A new summary has just the nodes of its edges. Each node is in exactly one
-  group, whose members `group_of` returns once each. An edit keeps every node and group, and adds
-  only the nodes that it names, each alone. `try_merge` joins just the two named groups, and a
-  search keeps every node and splits no group.
+  group, whose members `group_of` returns once each. Adding a node, or adding or removing an edge,
+  keeps every node and group, and adds only the nodes that it names, each alone and last in order.
+  `try_merge` joins just the two named groups, and `merge_similar` keeps every node and splits no
+  group.
+- **Removal.** `remove_node` takes away the node and its edges. The other nodes keep their order,
+  their groups and their edges to each other.
 - **Size.** Each pair of groups is stored as a link exactly if that takes fewer entries than listing
   its edges. `saving` reports the real numbers: the edges that `expand` returns, and the links and
   exceptions that `describe` does. The links and exceptions never outnumber the edges.
 - **Merges.** `try_merge` accepts a merge exactly if it lowers the number of entries. Every merge that
   a search makes lowers it too.
-- **Ending.** `of`, `merge_similar` and `restore` never loop forever.
+- **Moves.** `try_move` accepts a well-formed move exactly if it lowers the number of entries. It
+  takes just the named nodes to their destination, and keeps the nodes and their order.
+- **Regrouping.** `regroup` keeps the nodes and their order, and the groups afterward are exactly what
+  its moves make of the earlier ones. Each move reports a saving above 0, and those add up to the
+  entries that were saved. If it returns none, nothing has changed. Finding the moves is only tested.
+- **Ending.** `of`, `merge_similar`, `regroup` and `restore` never loop forever.
 - **Saving and loading.** `describe` returns a valid description with the summary's nodes, groups,
   links and edges. `restore` accepts exactly the valid descriptions, in whichever form, and its
   summary has their nodes, groups and edges. So a round trip is never refused, and loses none of
   those. meaning.stet says what a description means, and which are valid.
 - **Misfits.** `misfits` returns the worst-fitting nodes in order, with their true counts, and
-  leaves one out only for the limit.
+  leaves one out only for the limit. `explain` returns each of a node's missing and listed neighbors
+  once, and nothing else.
 
 **Where the proofs stop.** They don't show how long a call takes, or that it can't panic: indexes and
 arithmetic are checked at run time. The code in core/ is the same for every type of node, but its
@@ -113,6 +170,11 @@ makes. The round trip is proved as far as the `Description`, and not through JSO
 - That the search finds planted groups, leaves no saving merge if it has a candidate for every node
   and gives the same groups for the same seed.
 - That its work stays in proportion to the edges, on graphs that are built to slow it down.
+- That `regroup` finds those who changed role, leaves no saving move if it has a candidate for every
+  node, and gives the same moves for the same description and settings. So is that each move, made
+  by hand, saves just what was reported. That it's accepted at all is checked on every call.
+- That the work of `regroup` follows the nodes and entries, and that of `remove_node` doesn't follow
+  the size of the group.
 - Writing and reading JSON, the order of a description's lists, and which `BadDescription` a refusal
   gives.
 - The share that `fraction()` works out from the totals, and the messages.

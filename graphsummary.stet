@@ -27,7 +27,8 @@ pub type Summary<Node: Key + Copy + Owned> { names: Names<Node>, graph: Graph }
   claim @graph.has_shortest_forms()
   claim every id: Id { @names.has_id(id) or @graph.encoding.is_isolated(id) }
 
-// How hard to look for merges. This affects only the time taken and the size of the summary.
+// How hard to look for merges, or for moves. This affects only the time taken and the size of the
+// summary.
 pub data Search {
   // The number of passes that look across the whole graph for groups with similar neighbors. With
   // at least one, a new summary has no more entries than grouping the nodes that have exactly the
@@ -37,7 +38,7 @@ pub data Search {
   // The number of groups that each is then compared with, among those that share a neighbor with
   // it. That's repeated wherever groups have merged, for up to the work of this many passes over
   // the whole graph. If it's at least the number of nodes, no merge that would save an entry is
-  // left.
+  // left, and after a regrouping, no move of a node, a group or a set of twins that would.
   candidates: Size = 32,
 
   // The same edges in the same order, with the same seed, always give the same summary.
