@@ -95,7 +95,7 @@ pub fn Twins.try_merge(edit self, edit graph: Graph, g: Id, h: Id) {
 
   @merge_set(edit graph, g)
   @merge_set(edit graph, h)
-  try_merge_successors(edit graph, g, h)
+  try_merge_groups_of(edit graph, g, h)
 }
 
 // Groups each set that's still waiting, unless that saves nothing.
@@ -112,11 +112,11 @@ fn Twins.merge_set(edit self, edit graph: Graph, leader: Id) {
 
   for follower in @followers_of.swap_remove(leader) else [] {
     @followers.swap_remove(follower)
-    try_merge_successors(edit graph, leader, follower)
+    try_merge_groups_of(edit graph, leader, follower)
   }
 }
 
-fn try_merge_successors(edit graph: Graph, a: Id, b: Id) {
+fn try_merge_groups_of(edit graph: Graph, a: Id, b: Id) {
   claim graph.is_regrouping_of(old graph)
 
   (g, h) = (graph.successor(a), graph.successor(b))
