@@ -89,10 +89,13 @@ bounds are lifted, and no move of the three kinds that would save an entry is le
 | `regroup` | The nodes and entries, times `candidates`, in each pass. With a candidate for every node, a pass may compare each set of twins with every group. |
 
 Like an edit, a move or a removal also rewrites the exceptions of any pair that it tips into its
-other form. None of them expands a link. `regroup` searches a copy of the summary, so it needs that
-much memory again while it runs. In bench/main.stet, one node in 20 changes its neighbors.
-Regrouping then took about half as long as a new summary on the blocks and communities, as long on
-the web pages, and almost three times as long on the random graph. A removal took under 50 µs.
+other form. Apart from that, none of them expands a link. `regroup` searches a copy of the summary,
+so it needs that much memory again while it runs.
+
+In bench/main.stet, one node in 20 changes its neighbors. Regrouping then took about half as long as
+a new summary on the blocks and communities, as long on the web pages, and almost three times as
+long on the random graph. A removal averaged under 50 µs. From a group that has stray edges to
+100,000 other groups, it took 0.3 ms.
 
 A removed node's value and edges are freed, but its number is never used again. That holds about 230
 bytes for as long as the summary lives, and calls that visit every node still step over it.
@@ -147,9 +150,10 @@ which rewrites that pair's exceptions. `try_merge` does that too for each pair t
   a search makes lowers it too.
 - **Moves.** `try_move` accepts a well-formed move exactly if it lowers the number of entries. It
   takes just the named nodes to their destination, and keeps the nodes and their order.
-- **Regrouping.** `regroup` keeps the nodes and their order, and the groups afterward are exactly what
-  its moves make of the earlier ones. Each move reports a saving above 0, and those add up to the
-  entries that were saved. If it returns none, nothing has changed. Finding the moves is only tested.
+- **Regrouping.** `regroup` keeps the nodes and their order, and the groups afterward are exactly
+  what its moves make of the earlier ones. Each move reports a saving above 0, and those add up to
+  the entries that were saved. If it returns none, nothing has changed. Finding the moves is only
+  tested.
 - **Ending.** `of`, `merge_similar`, `regroup` and `restore` never loop forever.
 - **Saving and loading.** `describe` returns a valid description with the summary's nodes, groups,
   links and edges. `restore` accepts exactly the valid descriptions, in whichever form, and its
@@ -171,8 +175,9 @@ makes. The round trip is proved as far as the `Description`, and not through JSO
   and gives the same groups for the same seed.
 - That its work stays in proportion to the edges, on graphs that are built to slow it down.
 - That `regroup` finds those who changed role, leaves no saving move if it has a candidate for every
-  node, and gives the same moves for the same description and settings. So is that each move, made
-  by hand, saves just what was reported. That it's accepted at all is checked on every call.
+  node, and gives the same moves for the same description and settings.
+- That each of its moves, made by hand, saves just what was reported. That `try_move` accepts each
+  one is checked on every call.
 - That the work of `regroup` follows the nodes and entries, and that of `remove_node` doesn't follow
   the size of the group.
 - Writing and reading JSON, the order of a description's lists, and which `BadDescription` a refusal
