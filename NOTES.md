@@ -8,7 +8,7 @@ None.
 2. An edit changes the edge that I named and no other. A refused edit changes nothing.
 3. A neighbor query gives each of the node's neighbors once, and nothing else.
 4. Each pair of groups is recorded in whichever form needs fewer entries, after every single edit,
-   move or removal.
+   move, addition or removal.
 5. The links and exceptions never outnumber my graph's edges.
 6. A merge is accepted only if it lowers the number of links and exceptions.
 7. Each of my nodes is in exactly one group.
@@ -22,6 +22,10 @@ None.
     change group. A refused move changes nothing.
 14. The moves that I'm shown are exactly what happened to my groups.
 15. Removing a node takes away that node and its edges, and nothing else.
+16. A node that I add like another starts last in order, in its model's group, with exactly its
+    model's neighbors. No other edge changes, and my other nodes keep their groups and their order.
+17. Adding a node like another is refused exactly if the node is already there or its model isn't. A
+    refusal changes nothing.
 
 ## Other rules
 - Edges have no weight, and "fully linked" inside one group means every two different members.
@@ -36,7 +40,10 @@ None.
   prefers a new group, and then the larger one.
 - Summaries with the same description give the same moves, so saving and restoring doesn't change
   what a regrouping does.
-- A node that's removed and added again is a new node: alone, last in order and with no edges.
+- A node that's removed and added again is a new node: last in order, and with nothing left of its
+  old group or edges.
+- A node that's added like another joins its model's group even if it would take fewer entries
+  alone. That isn't a merge or a move, so rules 6 and 13 don't apply.
 - A node that's alone in its group, or is in no exception, is never a misfit. Of two misfits that
   tie, the one that was added first comes first.
 - The same edges in the same order, with the same `Search`, give the same summary.
