@@ -1,7 +1,8 @@
 // A graph, stored as groups, links between groups and exceptions.
 //
-// Only `toggle_edge`, `toggle_block` and `remove_edges` change which edges there are. The other
-// methods change how the same edges are written down, so no choice of groups or links can lose one.
+// Only `add_node_like`, `toggle_edge`, `toggle_block` and `remove_edges` change which edges there
+// are. The other methods change how the same edges are written down, so no choice of groups or
+// links can lose one.
 
 import ./pairs { Id, Pairs, is_same_pair }
 import ./partition { Partition }
@@ -108,6 +109,19 @@ pub fn Encoding.add_node(edit self) -> Id {
   @links.add_id()
   @exceptions.add_id()
   @groups.add_node()
+}
+
+// Adds a node to the model's group, with just the model's neighbors.
+pub fn Encoding.add_node_like(edit self, model: Id) -> Id {
+  require model < @node_count()
+
+  node = @add_node()
+  @groups.merge(@groups.group_of[model], node)
+  @exceptions.toggle_between([node], @exceptions.rows[model].keys())
+
+  // The model isn't its own neighbor, so a link inside the group mustn't join the two.
+  if @is_covered(node, model) { @exceptions.toggle(node, model) }
+  node
 }
 
 // Adds the edge if it's absent, and removes it if it's present.

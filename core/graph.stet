@@ -37,6 +37,18 @@ pub fn Graph.add_node(edit self) -> Id {
   node
 }
 
+// Adds a node to the model's group, with just the model's neighbors.
+pub fn Graph.add_node_like(edit self, model: Id) -> Id {
+  subgroup = Subgroup.of(@encoding, Set.of([model])) else panic("one node is in one group")
+  @tally.add_group()
+  node = @encoding.add_node_like(model)
+
+  // These are all of the group's links, and the lists that gain an edge. Any other list only gains
+  // room, so it stays a list.
+  for other, edges in subgroup.edges { @count_change(subgroup.group, other, edges) }
+  node
+}
+
 pub fn Graph.group_of(self, node: Id) -> Id { @encoding.groups.group_of[node] }
 
 // The group that this one has been merged into, or itself if it still has members.

@@ -67,6 +67,11 @@ fn Both.isolate(edit self, node: Id) {
   @model = @model.isolated(node)
 }
 
+fn Both.add_node_like(edit self, original: Id) {
+  expect @graph.add_node_like(original) == @model.labels.size
+  @model = @model.with_node_like(original)
+}
+
 // Puts the nodes in up to three groups at random, and then gives each pair of groups a density.
 fn Both.worn(size: Size, edit rng: random.Rng) -> Both {
   var both = Both(size, 0)
@@ -156,6 +161,46 @@ test "taking nodes out of worn groups agrees with the model" (seed: Int) {
   rng.shuffle(edit nodes)
   for node in nodes {
     both.isolate(node)
+    both.expect_agreement()
+  }
+}
+
+test "every graph of four nodes, however it's grouped, gains nodes as the model does" {
+  merges = each([], [(0, 1)], [(0, 1), (2, 3)], [(0, 1), (0, 2)], [(0, 1), (0, 2), (0, 3)])
+  for bits in 0..64 {
+    for original in 0..4 {
+      var both = Both(4, 0)
+      for (kept, gone) in merges {
+        both.graph.merge(Id(kept), Id(gone))
+        both.model = both.model.merged(Id(kept), Id(gone))
+      }
+
+      for at, (a, b) in [(0, 1), (0, 2), (0, 3), (1, 2), (1, 3), (2, 3)] {
+        both.set_edge(Id(a), Id(b), (bits >> at) % 2 == 1)
+      }
+
+      for _ in 0..2 {
+        both.add_node_like(Id(original))
+        both.expect_agreement()
+      }
+    }
+  }
+}
+
+test "adding nodes like others, between other changes, agrees with the model" (seed: Int) {
+  var rng = random.new(seed), both = Both.worn(6, edit rng)
+  for size in 6..12 {
+    both.add_node_like(Id(rng.below(size)))
+    both.expect_agreement()
+
+    (a, b) = (Id(rng.below(size + 1)), Id(rng.below(size + 1)))
+    match rng.below(4) {
+      0 => both.set_edge(a, b, not both.model.edges.has((a, b)))
+      1 => both.merge(a, b)
+      2 => both.move([a], if a == b { none } else { some(b) })
+      else => both.isolate(a)
+    }
+
     both.expect_agreement()
   }
 }

@@ -66,3 +66,13 @@ pub fn Model.moved(self, nodes: [u32], to: u32?) -> Model {
 pub fn Model.isolated(self, node: u32) -> Model {
   Model { ..@moved([node], none), edges: @edges.filter(((a, b)) => a != node and b != node) }
 }
+
+// The same graph, with one more node that has this one's group and neighbors.
+pub fn Model.with_node_like(self, original: u32) -> Model {
+  var grown = Model { ..self, labels: @labels + [@labels[original]] }
+  for other in @nodes() {
+    grown.set_edge(u32(@labels.size), other, @edges.has((original, other)))
+  }
+
+  grown
+}
