@@ -186,6 +186,15 @@ pub fn Summary.add_node(edit self, node: Node) -> ignorable Bool {
   is_new
 }
 
+// Adds a node to its model's group, with just the neighbors that the model has now. Returns false,
+// and changes nothing, if the node is already there or the model isn't.
+pub fn Summary.add_node_like(edit self, node: Node, model: Node) -> Bool {
+  model_id = @id_of(model) else return false
+  is_new = @names.add(node)
+  if is_new { _ = @graph.add_node_like(model_id) }
+  is_new
+}
+
 // Adds an edge, and either of its nodes that's new. Returns false if it was already there.
 pub fn Summary.add_edge(edit self, a: Node, b: Node) -> ignorable Bool fails SelfLoop {
   claim fails == (a == b)

@@ -1,6 +1,6 @@
 // Summaries for the other tests to examine.
 
-import graphsummary { Search, Summary }
+import graphsummary { Saving, Search, Summary }
 import random
 
 // The numbers from `first` to `last`, including both.
@@ -19,6 +19,13 @@ pub fn rewire(edit summary: Summary<Int>, node: Int, neighbors: [Int]) {
   for other in neighbors { summary.add_edge(node, other) }
 }
 
+// Expects these totals, and that saving and restoring the summary changes nothing.
+pub fn expect_saving(summary: Summary<Int>, saving: Saving) {
+  restored = Summary.restore(summary.describe())
+  expect summary.saving() == saving and restored.saving() == saving
+  expect restored.describe() == summary.describe()
+}
+
 // Two teams with three systems each. Node 3 is still in the first, but has the second's systems.
 pub fn changed_team() -> Summary<Int> {
   edges = all_edges(span(1, 3), span(11, 13)) + all_edges(span(4, 6), span(14, 16))
@@ -35,7 +42,7 @@ pub fn team_with_extra_system() -> Summary<Int> {
 }
 
 // Summarizes a few dense blocks, and then edits them at random, with an occasional search,
-// regrouping or removal.
+// regrouping, removal or node that's added like another.
 pub fn edited_summary(seed: Int, edits: u8) -> Summary<Int> {
   var rng = random.new(seed), edges = List<(Int, Int)>()
   for a in 0..16 {
@@ -51,6 +58,7 @@ pub fn edited_summary(seed: Int, edits: u8) -> Summary<Int> {
     if rng.chance(0.02) { summary.merge_similar() }
     if rng.chance(0.01) { summary.regroup() }
     if rng.chance(0.02) { summary.remove_node(a) }
+    if rng.chance(0.2) { _ = summary.add_node_like(rng.below(18), b) }
   }
 
   summary
