@@ -28,7 +28,8 @@ fn measure(shape: Shape, size: Size) {
   measure_upkeep(summary)
 }
 
-// Gives one node in 20 the neighbors of another, regroups, and then removes as many nodes.
+// Gives one node in 20 the neighbors of another, and regroups. Then it removes those nodes, and
+// adds each again like one that stayed.
 fn measure_upkeep(take summary: Summary<Int>) {
   var rng = random.new(2)
   nodes = summary.nodes()
@@ -48,6 +49,14 @@ fn measure_upkeep(take summary: Summary<Int>) {
   )
   for node in chosen { summary.remove_node(node) }
   Console.print("  removed {chosen.size} nodes in {(Clock.monotonic() - regrouped).ms()} ms")
+
+  models = summary.nodes()
+  adding = Clock.monotonic()
+  for node in chosen {
+    _ = summary.add_node_like(node, models[rng.below(models.size)])
+  }
+
+  Console.print("  added them like others in {(Clock.monotonic() - adding).ms()} ms")
 }
 
 fn main() -> u8 {

@@ -197,3 +197,23 @@ test "removing a node takes no pass over its group or the graph" {
 
   expect after.edges == 20_000 and after.entries() == 1
 }
+
+test "adding a node like another takes no pass over its neighbors, its group or the graph" {
+  var graph = Description<Int> { groups: [] }
+  graph.links.push((add_group(edit graph, 10_000), add_group(edit graph, 10_000)))
+
+  // Each member has a stray edge to a node of its own, and only the model's should cost anything.
+  for member in 1..=10_000 {
+    stray = add_group(edit graph, 1)
+    graph.listed.push((member, graph.groups[stray][0]))
+  }
+
+  before = Summary.restore(graph)
+  after = tasks.isolated(limits: tasks.Limits { cpu: :total(time_per_entry * 10_000) }, () => {
+    var summary = copy before
+    for model in 1..=10_000 { _ = summary.add_node_like(-model, model) }
+    summary.saving()
+  })
+
+  expect after.edges == 20_000 * 10_001 and after.entries() == 20_001
+}
