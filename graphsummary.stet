@@ -189,6 +189,29 @@ pub fn Summary.add_node(edit self, node: Node) -> ignorable Bool {
 // Adds a node to its model's group, with just the neighbors that the model has now. Returns false,
 // and changes nothing, if the node is already there or the model isn't.
 pub fn Summary.add_node_like(edit self, node: Node, model: Node) -> Bool {
+  claim result == ((old self).has_node(model) and not (old self).has_node(node))
+  claim if not result { identical(self, old self) }
+  claim if result {
+    @nodes() == (old self).nodes() + [node] and @are_together(node, model)
+  }
+
+  claim if result {
+    every other: Node {
+      @has_edge(node, other) == (old self).has_edge(model, other)
+        and @has_edge(other, node) == (old self).has_edge(other, model)
+    }
+  }
+
+  // The other nodes keep their edges to each other, and their groups.
+  claim every x: Node {
+    every y: Node {
+      x == node
+        or y == node
+        or (@has_edge(x, y) == (old self).has_edge(x, y)
+          and @are_together(x, y) == (old self).are_together(x, y))
+    }
+  }
+
   model_id = @id_of(model) else return false
   is_new = @names.add(node)
   if is_new { _ = @graph.add_node_like(model_id) }

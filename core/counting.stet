@@ -24,6 +24,11 @@ pub proof fn arcs_of_same_edges(before: Encoding, after: Encoding, left: [Id], r
   claim arcs(after, left, right) == arcs(before, left, right)
 }
 
+pub proof fn arcs_of_twin(before: Encoding, after: Encoding, model: Id, twin: Id, right: [Id]) {
+  require every b in right { after.has_edge(twin, b) == before.has_edge(model, b) }
+  claim arcs(after, [twin], right) == arcs(before, [model], right)
+}
+
 pub proof fn arcs_of_joined(graph: Encoding, first: [Id], second: [Id], other: [Id]) {
   claim arcs(graph, first + second, other) == arcs(graph, first, other) + arcs(graph, second, other)
   claim arcs(graph, other, first + second) == arcs(graph, other, first) + arcs(graph, other, second)

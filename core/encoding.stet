@@ -59,6 +59,17 @@ pub spec fn Encoding.has_edges_without(self, before: Encoding, node: Id) -> Bool
   }
 }
 
+// Whether this has the edges of `before`, and one more node that has just the model's neighbors.
+pub spec fn Encoding.has_added_like(self, before: Encoding, model: Id) -> Bool {
+  node = before.node_count()
+  every x: Id {
+    every y: Id {
+      @has_edge(x, y)
+        == before.has_edge(if x == node { model } else { x }, if y == node { model } else { y })
+    }
+  }
+}
+
 // The number of pairs of nodes that have an edge.
 pub spec fn Encoding.true_edge_count(self) -> Int {
   opaque
@@ -114,13 +125,31 @@ pub fn Encoding.add_node(edit self) -> Id {
 // Adds a node to the model's group, with just the model's neighbors.
 pub fn Encoding.add_node_like(edit self, model: Id) -> Id {
   require model < @node_count()
+  claim result == (old self).node_count()
+  claim @groups.has_added_beside(old @groups, model) and @has_added_like(old self, model)
+  claim every g: Id {
+    every h: Id { @links.has(g, h) == (old @links).has(g, h) }
+  }
 
-  node = @add_node()
-  @groups.merge(@groups.group_of[model], node)
+  @links.add_id()
+  @exceptions.add_id()
+  node = @groups.add_beside(model)
   @exceptions.toggle_between([node], @exceptions.rows[model].keys())
 
   // The model isn't its own neighbor, so a link inside the group mustn't join the two.
   if @is_covered(node, model) { @exceptions.toggle(node, model) }
+  prove @groups.group_of == old @groups.group_of + [old @groups.group_of[model]]
+  prove every other: Id {
+    @exceptions.has(node, other)
+      == if other == model { @is_covered(node, model) } else { (old @exceptions).has(model, other) }
+  }
+
+  prove every x: Id {
+    every y: Id {
+      x == node or y == node or @exceptions.has(x, y) == (old @exceptions).has(x, y)
+    }
+  }
+
   node
 }
 

@@ -1,12 +1,12 @@
 // A summarized graph of numbered nodes. It keeps each pair of groups in its shorter form, and
 // merges groups or moves nodes only if that saves entries.
 
-part forms, moves, savings, splits, totals
+part forms, moves, newcomers, savings, splits, totals
 
 import ./cost { Block }
 import ./counting {
   arcs, arcs_of_same_edges, arcs_of_no_edges, arcs_of_full, arcs_of_joined, arcs_of_toggled,
-  arcs_as_sum, arcs_have_no_order, arcs_of_parts, exceptions_between, is_toggled,
+  arcs_as_sum, arcs_have_no_order, arcs_of_parts, arcs_of_twin, exceptions_between, is_toggled,
 }
 import ./encoding { Encoding, same_edges_keep_count }
 import ./grouping { pair_sum_by_groups }
@@ -14,7 +14,7 @@ import ./pairs { Id, is_same_pair, size_is_count }
 import ./subgroup { Subgroup }
 import ./sums {
   cross_sum, ids, is_divided, sum_of_both, pair_sum, pair_sum_changed, pair_sum_le,
-  pair_sum_of_both, pair_sum_of_one, pair_sum_of_two, sum_of_most,
+  pair_sum_of_both, pair_sum_of_one, pair_sum_of_two, pair_sum_same, sum_of_most,
 }
 import ./tally { Tally }
 
@@ -39,13 +39,19 @@ pub fn Graph.add_node(edit self) -> Id {
 
 // Adds a node to the model's group, with just the model's neighbors.
 pub fn Graph.add_node_like(edit self, model: Id) -> Id {
+  claim result == (old @encoding).node_count()
+  claim @encoding.groups.has_added_beside(old @encoding.groups, model)
+  claim @encoding.has_added_like(old @encoding, model)
+  claim if (old self).has_shortest_forms() { @has_shortest_forms() }
+
   subgroup = Subgroup.of(@encoding, Set.of([model])) else panic("one node is in one group")
   @tally.add_group()
   node = @encoding.add_node_like(model)
 
   // These are all of the group's links, and the lists that gain an edge. Any other list only gains
   // room, so it stays a list.
-  for other, edges in subgroup.edges { @count_change(subgroup.group, other, edges) }
+  @count_changes(subgroup.group, subgroup.edges)
+  proof if (old self).has_shortest_forms() { newcomer_keeps_forms(old self, self, subgroup, model) }
   node
 }
 
@@ -147,6 +153,22 @@ fn Graph.count_change(edit self, g: Id, h: Id, change: Int) {
   @tally.add(g, h, change)
   @edge_count += change
   @encoding.set_link(g, h, @block(g, h).prefers_link())
+}
+
+// Does that for each group that this one has gained or lost edges with.
+fn Graph.count_changes(edit self, group: Id, changes: Map<Id, Int>) {
+  claim identical(@encoding.groups, old @encoding.groups)
+  claim @encoding.has_same_edges(old @encoding)
+  claim @has_counted_row(old self, group, changes, changes.keys())
+
+  others = changes.keys()
+  for at, other in others {
+    invariant identical(@encoding.groups, old @encoding.groups)
+    invariant @encoding.has_same_edges(old @encoding)
+    invariant @has_counted_row(old self, group, changes, others[..at])
+
+    @count_change(group, other, changes[other])
+  }
 }
 
 // Merges two groups if that lowers the number of entries, and returns whether it did.

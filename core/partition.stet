@@ -81,6 +81,21 @@ pub spec fn Partition.has_moved(self, before: Partition, nodes: [Id], to: Id?) -
   }
 }
 
+// Whether these are the groups of `before`, with one more node in the model's.
+pub spec fn Partition.has_added_beside(self, before: Partition, model: Id) -> Bool {
+  node = before.group_of.size
+  model < node < 1 << 32
+    and @group_of == before.group_of + [before.group_of[model]]
+    and every group: Id {
+      @members_of(group)
+        == if before.is_in(model, group) {
+          before.members_of(group) + [Id(node)]
+        } else {
+          before.members_of(group)
+        }
+    }
+}
+
 pub spec fn Partition.is_alone(self, node: Id) -> Bool {
   every other: Id { other == node or not @are_together(node, other) }
 }
@@ -93,6 +108,16 @@ pub fn Partition.add_node(edit self) -> Id {
   @members.push([node])
   @positions.push(0)
   @anchors.push(node)
+  node
+}
+
+// Adds a node to the model's group.
+pub fn Partition.add_beside(edit self, model: Id) -> Id {
+  require model < @group_of.size
+  claim result == old @group_of.size and @has_added_beside(old self, model)
+
+  node = @add_node()
+  @merge(@group_of[model], node)
   node
 }
 

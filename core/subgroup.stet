@@ -31,6 +31,12 @@ pub fn Subgroup.of(encoding: Encoding, chosen: Set<Id>) -> Subgroup? {
       and found.has_true_counts(encoding)
   }
 
+  claim if result is some(found) {
+    every other: Id {
+      found.edges.has(other) or not encoding.links.has(found.group, other)
+    }
+  }
+
   groups = encoding.groups
   nodes = chosen.keys()
   group = groups.group_of[try nodes.first()]
@@ -76,6 +82,8 @@ fn count_edges(encoding: Encoding, chosen: Set<Id>, group: Id, ends: [Id]) -> Ma
   } by {
     edges_outside(encoding, chosen, group, other)
   }
+
+  claim every other: Id { result.has(other) or not encoding.links.has(group, other) }
 
   groups = encoding.groups
   proof rest_of_group(groups, chosen, group)
