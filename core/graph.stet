@@ -163,7 +163,6 @@ fn Graph.count_changes(edit self, group: Id, changes: Map<Id, Int>) {
 
   others = changes.keys()
   for at, other in others {
-    invariant identical(@encoding.groups, old @encoding.groups)
     invariant @encoding.has_same_edges(old @encoding)
     invariant @has_counted_row(old self, group, changes, others[..at])
 

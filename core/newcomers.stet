@@ -114,7 +114,6 @@ proof fn newcomer_keeps_form(
   prove g == group or h == group or after.room(g, h) == before.room(g, h)
 }
 
-// Both totals are sums of the tally, in which just one group's row has changed.
 proof fn total_follows_row(before: Graph, after: Graph, group: Id, changes: Map<Id, Int>) {
   spec count = after.encoding.node_count()
 
@@ -125,7 +124,7 @@ proof fn total_follows_row(before: Graph, after: Graph, group: Id, changes: Map<
   claim after.has_true_counts()
 
   edges_by_groups(before)
-  edges_by_groups(after)
+  edges_by_groups(after)  // Both totals are sums of the tally, in which just one row has changed.
   prove every g: Id {
     every h: Id {
       (before.has_pair(g, h) or before.tally.count(g, h) == 0)
