@@ -37,6 +37,7 @@ demo/main.stet is a longer example. Build it with `stet build demo/main.stet -o 
 | `misfits(limit)` | Returns the nodes that fit their groups worst: those in the most exceptions. |
 | `explain(node)` | Returns a node's `missing` and `listed` neighbors, or none for an unknown node. |
 | `add_edge(a, b)`, `remove_edge(a, b)`, `add_node(node)` | Edits the graph, and returns whether it changed. |
+| `add_node_like(node, model)` | Adds a node to its model's group, with the model's neighbors, and returns whether it did. |
 | `remove_node(node)` | Removes a node with its edges, and returns whether it was there. |
 | `merge_similar()` | Searches for more merges, as after a batch of edits. |
 | `try_merge(a, b)` | Merges two nodes' groups, if that saves an entry. |
@@ -50,6 +51,30 @@ give each node a source and a target, as in `((a, false), (b, true))` for an edg
 
 Read a saved description with `json.decode_strict`. Plain `json.decode` skips a list whose name is
 damaged, and so gives another graph.
+
+## Adding a node like another
+`add_node_like` gives a newcomer the same access as a colleague. The new node comes last in order,
+in its model's group, with exactly the neighbors that the model has now. Nothing ties the two
+together afterward.
+
+```stet
+var summary = Summary.of([(1, 7), (1, 8), (2, 7), (2, 8)])
+if summary.add_node_like(3, 1) {
+  Console.print("{summary.describe().groups}")  // [[1, 2, 3], [7, 8]]
+  Console.print("{summary.saving()}")  // 6 edges as 1 link and 0 exceptions, saving 83.3%
+}
+```
+
+It changes nothing and returns false if the node is already there, or if the model isn't.
+
+Its time is in proportion to the model's exceptions and its group's links, however many edges those
+links stand for. Like an edit, it also rewrites the exceptions of any pair that it tips into its
+other form. It averaged under 30 µs in bench/main.stet, at two million edges. It took under 1 µs
+beside one link to 100,000 nodes, and 18 ms in a group with 100,000 links.
+
+A model isn't its own neighbor, so the new node has no edge to it. In a group that's linked to
+itself, that's a missing edge, and n nodes that are added like one model take n(n + 1)/2 of them.
+If the two should be joined, follow the call with `add_edge(node, model)`.
 
 ## Keeping a summary up to date
 Edits move nobody, and `merge_similar` splits no group, so edits wear the saving down. `regroup`
@@ -137,10 +162,13 @@ which rewrites that pair's exceptions. `try_merge` does that too for each pair t
   edge and no other, and no merge, move, search or regrouping changes any. A refused self-loop,
   removal, merge or move changes nothing.
 - **Nodes and groups.** A new summary has just the nodes of its edges. Each node is in exactly one
-  group, whose members `group_of` returns once each. Adding a node, or adding or removing an edge,
-  keeps every node and group, and adds only the nodes that it names, each alone and last in order.
+  group, whose members `group_of` returns once each. `add_node`, `add_edge` and `remove_edge` keep
+  every node and group, and add only the nodes that they name, each alone and last in order.
   `try_merge` joins just the two named groups, and `merge_similar` keeps every node and splits no
   group.
+- **Newcomers.** `add_node_like` is accepted exactly if the model is there and the node isn't, and a
+  refusal changes nothing. The new node is last in order, in its model's group, with exactly the
+  model's neighbors. The other nodes keep their order, their groups and their edges to each other.
 - **Removal.** `remove_node` takes away the node and its edges. The other nodes keep their order,
   their groups and their edges to each other.
 - **Size.** Each pair of groups is stored as a link exactly if that takes fewer entries than listing
@@ -180,6 +208,7 @@ makes. The round trip is proved as far as the `Description`, and not through JSO
   one is checked on every call.
 - That the work of `regroup` follows the nodes and entries, and that of `remove_node` doesn't follow
   the size of the group.
+- That `add_node_like` takes no pass over the linked groups' members, its own group or the graph.
 - Writing and reading JSON, the order of a description's lists, and which `BadDescription` a refusal
   gives.
 - The share that `fraction()` works out from the totals, and the messages.
