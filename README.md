@@ -176,25 +176,29 @@ which rewrites that pair's exceptions. `try_merge` does that too for each pair t
   exceptions that `describe` does. The links and exceptions never outnumber the edges.
 - **Merges.** `try_merge` accepts a merge exactly if it lowers the number of entries. Every merge that
   a search makes lowers it too.
-- **Moves.** `try_move` accepts a well-formed move exactly if it lowers the number of entries. It
-  takes just the named nodes to their destination, and keeps the nodes and their order.
+- **Moves.** `try_move` moves members of one group to another, or to a new one, exactly if that
+  lowers the number of entries. Nobody else changes group, and the nodes keep their order.
 - **Regrouping.** `regroup` keeps the nodes and their order, and the groups afterward are exactly
   what its moves make of the earlier ones. Each move reports a saving above 0, and those add up to
-  the entries that were saved. If it returns none, nothing has changed. Finding the moves is only
-  tested.
+  the entries that were saved. If it returns no moves, nothing has changed.
 - **Ending.** `of`, `merge_similar`, `regroup` and `restore` never loop forever.
 - **Saving and loading.** `describe` returns a valid description with the summary's nodes, groups,
-  links and edges. `restore` accepts exactly the valid descriptions, in whichever form, and its
-  summary has their nodes, groups and edges. So a round trip is never refused, and loses none of
-  those. meaning.stet says what a description means, and which are valid.
-- **Misfits.** `misfits` returns the worst-fitting nodes in order, with their true counts, and
-  leaves one out only for the limit. `explain` returns each of a node's missing and listed neighbors
-  once, and nothing else.
+  links and edges. `restore` accepts exactly the valid descriptions, even those with a pair in its
+  longer form. So a round trip is never refused, and loses no node, group or edge. It can change the
+  order of the nodes, which come back group by group. meaning.stet says what a description means,
+  and which are valid.
+- **Misfits.** `misfits` returns the nodes that are in the most exceptions, worst first and with
+  their true counts, up to the limit. It leaves out any node that's alone in its group, however many
+  exceptions that has. `explain` returns each of a node's missing and listed neighbors once, and
+  nothing else.
 
-**Where the proofs stop.** They don't show how long a call takes, or that it can't panic: indexes and
-arithmetic are checked at run time. The code in core/ is the same for every type of node, but its
-mapping from your nodes to numbers is only proved for Int, and for Text in the calls that the demo
-makes. The round trip is proved as far as the `Description`, and not through JSON.
+**Where the proofs stop.**
+- They don't show that `of`, `merge_similar` or `regroup` finds anything to save.
+- They don't show how long a call takes, or that it can't panic. Indexes and arithmetic are checked
+  at run time.
+- Your nodes are turned into numbers, and that step is only proved for Int, and for Text in the calls
+  that the demo makes. The code in core/ works on the numbers, so it's the same for every type.
+- The round trip is proved as far as the `Description`, and not through JSON.
 
 **Only tested:**
 - That a summary is no longer than the twin count. That's tried on drawn graphs with overlapping
@@ -203,7 +207,8 @@ makes. The round trip is proved as far as the `Description`, and not through JSO
   and gives the same groups for the same seed.
 - That its work stays in proportion to the edges, on graphs that are built to slow it down.
 - That `regroup` finds those who changed role, leaves no saving move if it has a candidate for every
-  node, and gives the same moves for the same description and settings.
+  node, and gives the same moves for the same description and settings. With fewer candidates, it
+  can miss such nodes in a large group, or take minutes to move them (REVIEWS.md).
 - That each of its moves, made by hand, saves just what was reported. That `try_move` accepts each
   one is checked on every call.
 - That the work of `regroup` follows the nodes and entries, and that of `remove_node` doesn't follow
