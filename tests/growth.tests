@@ -141,11 +141,11 @@ test "a search is quick if twins wait while a crowd merges around them" {
 
 // Returns the summary after a regrouping, and fails the test unless that takes time in proportion
 // to the nodes and entries.
-fn regrouped_in_time(before: Summary<Int>) -> Summary<Int> {
+pub fn regrouped_in_time(before: Summary<Int>, search: Search = short_search) -> Summary<Int> {
   size = before.nodes().size + before.saving().entries()
   tasks.isolated(limits: tasks.Limits { cpu: :total(time_per_entry * size) }, () => {
     var summary = copy before
-    summary.regroup(short_search)
+    summary.regroup(search)
     summary
   })
 }

@@ -1,0 +1,84 @@
+// Checks the time and the results of calls on large groups whose members have edges of their own.
+
+import graphsummary { Description, Saving, Search, Summary }
+import tasks
+
+import ./graphs { all_edges, expect_saving, span }
+import ./growth { regrouped_in_time }
+
+const first_folder = 10_000_000
+const time_per_removed_entry = 2us
+
+// With few candidates, the limits on time are tight enough to show the growth.
+const narrow_search = Search { candidates: 4 }
+
+// Two roles of this many people, who are numbered from 0. The first role has the systems -1 to -10,
+// the second has -11 to -20, and everyone has a home folder.
+fn staff(size: Size) -> Summary<Int> {
+  people = span(0, 2 * size - 1)
+  groups: List<List<Int>> = [people[..size], people[size..], span(-10, -1), span(-20, -11)]
+  Summary.restore(Description {
+    groups: groups + people.map(person => [first_folder + person]),
+    links: [(0, 2), (1, 3)],
+    listed: people.map(person => (person, first_folder + person)),
+  })
+}
+
+// Takes the first role's systems from each of these people, and gives them the second's.
+fn change_role(edit summary: Summary<Int>, people: [Int]) {
+  for (person, system) in all_edges(people, span(-10, -1)) {
+    summary.remove_edge(person, system)
+    summary.add_edge(person, system - 10)
+  }
+}
+
+// Returns the totals after some removals, and fails the test unless those take time in proportion
+// to the entries.
+fn removed_in_time(before: Summary<Int>, nodes: [Int]) -> Saving {
+  limits = tasks.Limits { cpu: :total(time_per_removed_entry * before.saving().entries()) }
+  tasks.isolated(limits: limits, () => {
+    var summary = copy before
+    for node in nodes { summary.remove_node(node) }
+    summary.saving()
+  })
+}
+
+test "removing a role is quick if its people have home folders" {
+  expect removed_in_time(staff(10_000), span(0, 9999))
+    == Saving { edges: 110_000, links: 1, exceptions: 10_000 }
+}
+
+test "a removal tips a pair that the node had no edge in" {
+  var summary = staff(1000)
+  for person in 0..400 { summary.add_edge(person, -30) }
+  for person in 799..1000 { summary.remove_node(person) }
+  expect_saving(summary, Saving { edges: 20_189, links: 2, exceptions: 2199 })
+  summary.remove_node(798)
+  expect_saving(summary, Saving { edges: 20_178, links: 3, exceptions: 398 + 1798 })
+  expect summary.describe().missing.size == 398
+}
+
+test "regrouping finishes quickly after a fifth of a role's people change role" {
+  var summary = staff(10_000)
+  change_role(edit summary, span(0, 1999))
+  expect regrouped_in_time(summary, narrow_search).saving().entries() <= 20_002
+}
+
+test "regrouping finishes quickly after teams of four get systems of their own" {
+  var summary = Summary.restore(Description { groups: [span(0, 11_999), [-1]], links: [(0, 1)] })
+  for person in 0..12_000 {
+    for system in 2..=4 { summary.add_edge(person, -system - 3 * (person / 4)) }
+  }
+
+  expect regrouped_in_time(summary, narrow_search).saving().entries() <= 6000
+}
+
+test "regrouping finds 100 people who changed role, though 500 others fit worse" {
+  var summary = staff(20_000)
+  for stray in 0..12_500 { summary.add_edge(stray / 25, 20_000 + stray) }
+  change_role(edit summary, span(1000, 1099))
+  expect summary.saving().entries() == 54_502
+  summary.regroup()
+  expect summary.saving().entries() <= 52_502
+  expect summary.group_of(39_999)?.sorted() == span(1000, 1099) + span(20_000, 39_999)
+}
