@@ -98,7 +98,7 @@ test "a search is quick even if each merge only leads to one more" {
   expect saved_in_time(dominoes(4000), short_search) > 0
 }
 
-type Few = Int where 0 <= it <= 4
+pub type Few = Int where 0 <= it <= 4
 
 test "a search is quick on any crowd around a few hubs" (hubs: Few, leaves: Few, seed: Int) {
   crowd = Crowd { members: 600, hubs: hubs + 1, leaves }

@@ -1,10 +1,11 @@
 // Checks the time and the results of calls on large groups whose members have edges of their own.
 
 import graphsummary { Description, Saving, Search, Summary }
+import random
 import tasks
 
 import ./graphs { all_edges, expect_saving, span }
-import ./growth { regrouped_in_time }
+import ./growth { Few, regrouped_in_time }
 
 const first_folder = 10_000_000
 const time_per_removed_entry = 2us
@@ -81,4 +82,79 @@ test "regrouping finds 100 people who changed role, though 500 others fit worse"
   summary.regroup()
   expect summary.saving().entries() <= 52_502
   expect summary.group_of(39_999)?.sorted() == span(1000, 1099) + span(20_000, 39_999)
+}
+
+// What people have besides their role's systems. Each team of 1 + `teammates` people has some lone
+// folders, and a group of files. Each person also has contacts, who are drawn from everyone.
+data Extras { teammates: Few, folders: Few, files: Few, contacts: Few }
+
+// Adds the extras of the people from 0 up to `count`, and groups none of them but the files.
+fn Extras.add_to(self, edit graph: Description<Int>, count: Size, seed: Int) {
+  var rng = random.new(seed), next = 2 * first_folder
+  for team in span(0, count - 1).chunks(1 + @teammates) {
+    things = span(next, next + @folders + @files - 1)
+    next += things.size
+    graph.groups.append(things[..@folders].map(folder => [folder]))
+    if @files > 0 { graph.groups.push(things[@folders..]) }
+    graph.listed.append(all_edges(team, things))
+  }
+
+  var contacts = Set<(Int, Int)>()
+  for person in 1..count {
+    for _ in 0..@contacts { contacts.add((person, rng.below(person))) }
+  }
+
+  graph.listed.append(contacts.into_list())
+}
+
+fn Extras.staff(self, size: Size, seed: Int) -> Summary<Int> {
+  var graph = staff(size).describe()
+  @add_to(edit graph, 2 * size, seed)
+  Summary.restore(graph)
+}
+
+test "removing a role is quick, whatever its people have of their own" (extras: Extras, seed: Int) {
+  var rng = random.new(seed), people = span(0, 1999)
+  rng.shuffle(edit people)
+  expect removed_in_time(extras.staff(2000, seed), people).links == 1
+}
+
+test "one quick regrouping does as well as a move by hand, whatever people have of their own" (
+  extras: Extras,
+  tenths: Few,
+  seed: Int,
+) {
+  set_time_limit(120s)
+  var rng = random.new(seed), summary = extras.staff(1500, seed)
+  changed = span(0, 1499).filter(_ => rng.chance(0.01 + 0.1 * F64(tenths)))
+  change_role(edit summary, changed)
+  var by_hand = copy summary
+  _ = by_hand.try_move(changed, :group_of(1500))
+  expect regrouped_in_time(summary, narrow_search).saving().entries() <= by_hand.saving().entries()
+}
+
+test "regrouping finds those who changed role, however many fit worse and however many links" (
+  common_systems: u8,
+  quarters: Few,
+  seed: Int,
+) {
+  // Both roles also have these systems. Each has users of its own, so it stays a group by itself.
+  var rng = random.new(seed), graph = staff(200).describe()
+  for system in 1..=Int(common_systems) {
+    at = graph.groups.size
+    graph.groups.extend([[-1000 * system], span(-1000 * system - 9, -1000 * system - 1)])
+    graph.links.extend([(at, 0), (at, 1), (at, at + 1)])
+  }
+
+  var summary = Summary.restore(graph)
+  changed = span(0, 199).filter(_ => rng.chance(0.05))
+  change_role(edit summary, changed)
+  for person in span(0, 199).filter(person => not changed.has(person)).first_items(50 * quarters) {
+    for file in 0..25 {
+      summary.add_edge(person, 2 * first_folder + 25 * person + file)
+    }
+  }
+
+  summary.regroup(Search { candidates: 1 + rng.below(4), seed })
+  expect summary.group_of(399)?.sorted() == changed + span(200, 399)
 }
