@@ -206,20 +206,15 @@ fn Graph.splitting_toward(self, subgroup: Subgroup, other: Id) -> Int {
 }
 
 // The partners that have enough edges with a group to be dense, if it had only `size` members.
+// It takes time in proportion to the group's links, and its exceptions divided by `size`.
 pub fn Graph.close_partners(self, group: Id, size: Int) -> List<Id> {
   claim result.all_distinct(other => other)
   claim every other: Id { result.has(other) or @is_far(group, other, size) }
 
-  partners = @tally.rows[group]
-  var close = List<Id>()
-  for other, edges in partners {
-    invariant close.all_distinct(id => id) and every id in close { not _rest.has(id) }
-
-    if 2 * edges >= size { close.push(other) }
-  }
-
-  close
+  @tally.partners_with(group, fewest_close_edges(size))
 }
+
+fn fewest_close_edges(size: Int) -> Int { max(size.ceil_div(2), 1) }
 
 // Makes the nodes a group of their own, unless they already are one, and returns its id.
 fn Graph.set_apart(edit self, subgroup: Subgroup) -> Id {

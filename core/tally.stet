@@ -1,9 +1,10 @@
 // The number of edges between each pair of groups.
 
 import ./pairs { Id, is_same_pair }
+import ./tiers { Tiers, floor_of }
 
 // A count is kept in the rows of both its groups. A pair with no edges has no entry.
-pub type Tally { pub readonly rows: List<Map<Id, Int>> }
+pub type Tally { pub readonly rows: List<Map<Id, Int>>, tiers: Tiers }
   claim every g: Id {
     every h: Id { count_in(@rows, g, h) == count_in(@rows, h, g) }
   }
@@ -18,12 +19,23 @@ pub spec fn Tally.partners(self, group: Id) -> [Id] {
   if group < @rows.size { @rows[group].keys() } else { [] }
 }
 
-pub fn Tally.new() -> Tally { Tally { rows: [] } }
+pub fn Tally.new() -> Tally { Tally { rows: [], tiers: Tiers() } }
 
 pub fn Tally.get(self, g: Id, h: Id) -> Int {
   claim result == @count(g, h)
 
   @rows[g].get(h) else 0
+}
+
+// The partners that have at least this many edges with a group. It reads none that has an eighth as
+// many or fewer.
+pub fn Tally.partners_with(self, group: Id, least: Int) -> List<Id> {
+  row = @rows[group]
+  floor = floor_of(least)
+    else return row.filter_map((other, edges) => if edges >= least { some(other) } else { none })
+
+  tier = @tiers.get(group, floor) else return []
+  tier.keys().filter(other => row[other] >= least)
 }
 
 pub fn Tally.add_group(edit self) {
@@ -39,7 +51,10 @@ pub fn Tally.add(edit self, g: Id, h: Id, change: Int) {
     }
   }
 
-  edges = @get(g, h) + change
+  before = @get(g, h)
+  edges = before + change
+  @tiers.refile(g, h, before, edges)
+  if g != h { @tiers.refile(h, g, before, edges) }
   if edges == 0 {
     @rows[g].swap_remove(h)
     @rows[h].swap_remove(g)
