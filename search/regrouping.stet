@@ -31,7 +31,8 @@ type Pass {
   moves: List<Move> = [],
   changed: Set<Id> = Set(),
 
-  // About how many pairs of groups it has read.
+  // About how many links it has read. A node's own exceptions aren't counted, since reading those
+  // of every node only takes time in proportion to the entries.
   work: Int = 0,
 }
 
@@ -118,7 +119,7 @@ fn Pass.try_moving(edit self, edit graph: Graph, nodes: [Id], edit rng: Rng) -> 
   members = graph.encoding.groups.members
   subgroup = departure.subgroup
   others = @destinations(graph, subgroup, edit rng)
-  @work += graph.partner_count(subgroup.group) + (others.size + 1) * subgroup.edges.size
+  @work += (others.size + 1) * graph.encoding.links.rows[subgroup.group].size
 
   // A tie goes to a new group, and otherwise to the larger one, which is the likelier home.
   var best: Id? = none, best_rank = (graph.move_saving(departure, none) else 0, Int.max_value())
