@@ -35,8 +35,8 @@ pub fn Summary.try_move(edit self, nodes: [Node], destination: Destination<Node>
 // A move that was made, and how many fewer entries there were after it.
 pub data Move<Node: Owned> { nodes: List<Node>, destination: Destination<Node>, entries_saved: Int }
 
-// Looks for single nodes, sets of twins within a group and whole groups that would save entries by
-// moving. It makes those moves, and returns them in order.
+// Looks for single nodes, sets of twins within a group, members who changed to the same role and
+// whole groups that would save entries by moving. It makes those moves, and returns them in order.
 pub fn Summary.regroup(edit self, search: Search = Search {}) -> ignorable List<Move<Node>> {
   claim @has_same_edges(old self) and @nodes() == (old self).nodes()
   claim @has_made(old self, result)

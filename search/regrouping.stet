@@ -1,13 +1,14 @@
-// Finds moves of whole groups, sets of twins and single nodes. A move saves entries by splitting
-// its nodes off or by merging them with its destination. So besides a new group, it only has to try
-// those that share a dense partner with the nodes.
+// Finds moves of whole groups, of members who changed role, of sets of twins and of single nodes. A
+// move saves entries by splitting its nodes off or by merging them with its destination. So besides
+// a new group, it only has to try those that share a dense partner with the nodes.
 
 import random { Rng }
 
-import ../core/graph { Graph }
+import ../core/graph { Departure, Graph }
 import ../core/pairs { Id }
 import ../core/subgroup { Subgroup }
 import ./nearby { candidates }
+import ./roles { role_changes }
 import ./sketches { SketchIndex }
 import ./twins { twins_within }
 
@@ -80,6 +81,11 @@ fn Pass.visit(edit self, edit graph: Graph, take groups: List<Id>, edit rng: Rng
     if not members.is_empty() { @try_moving(edit graph, members, edit rng) }
   }
 
+  // Those who changed role come next, since `move_members` may not get to them.
+  for (_, home), nodes in role_changes(graph, groups) {
+    @try_moving_to(edit graph, departure_of(graph, nodes), [graph.successor(home)])
+  }
+
   for group in groups { @move_members(edit graph, group, edit rng) }
 }
 
@@ -115,11 +121,26 @@ fn Pass.has_spent(self, budget: Int?) -> Bool { budget is some(most) and @work >
 
 // Moves members of one group to their best destination, and returns whether any saves an entry.
 fn Pass.try_moving(edit self, edit graph: Graph, nodes: [Id], edit rng: Rng) -> ignorable Bool {
-  departure = graph.departure(Set.of(nodes)) else panic("the nodes are in one group")
+  departure = departure_of(graph, nodes)
+  others = @destinations(graph, departure.subgroup, edit rng)
+  @work += (others.size + 1) * graph.encoding.links.rows[departure.subgroup.group].size
+  @try_moving_to(edit graph, departure, others.into_list())
+}
+
+fn departure_of(graph: Graph, nodes: [Id]) -> Departure {
+  graph.departure(Set.of(nodes)) else panic("the nodes are in one group")
+}
+
+// Makes the best of the moves to these groups or to a new one, and returns whether any saves.
+fn Pass.try_moving_to(
+  edit self,
+  edit graph: Graph,
+  departure: Departure,
+  others: [Id],
+) -> ignorable Bool {
   members = graph.encoding.groups.members
   subgroup = departure.subgroup
-  others = @destinations(graph, subgroup, edit rng)
-  @work += (others.size + 1) * graph.encoding.links.rows[subgroup.group].size
+  nodes = subgroup.nodes
 
   // A tie goes to a new group, and otherwise to the larger one, which is the likelier home.
   var best: Id? = none, best_rank = (graph.move_saving(departure, none) else 0, Int.max_value())
