@@ -14,8 +14,12 @@ const time_per_entry = 20us
 const short_search = Search { rounds: 0, candidates: 4 }
 
 // Returns the number of entries that a search saves, and fails the test if it takes too long.
-fn saved_in_time(before: Summary<Int>, search: Search) -> Int {
-  limits = tasks.Limits { cpu: :total(time_per_edge * before.saving().edges) }
+pub fn saved_in_time(
+  before: Summary<Int>,
+  search: Search,
+  per_edge: Duration = time_per_edge,
+) -> Int {
+  limits = tasks.Limits { cpu: :total(per_edge * before.saving().edges) }
   after = tasks.isolated(limits: limits, () => {
     var summary = copy before
     summary.merge_similar(search)

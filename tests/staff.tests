@@ -5,10 +5,11 @@ import random
 import tasks
 
 import ./graphs { all_edges, expect_saving, span }
-import ./growth { Few, regrouped_in_time }
+import ./growth { Few, regrouped_in_time, saved_in_time }
 
 const first_folder = 10_000_000
 const time_per_removed_entry = 2us
+const time_per_staff_edge = 20us
 
 // With few candidates, the limits on time are tight enough to show the growth.
 const narrow_search = Search { candidates: 4 }
@@ -184,4 +185,22 @@ test "regrouping finds those who changed role, however many fit worse and howeve
   add_files(edit summary, others.first_items(50 * quarters))
   summary.regroup(Search { candidates: 1 + rng.below(4), seed })
   expect summary.group_of(399)?.sorted() == changed + span(200, 399)
+}
+
+// Everyone has the system -1, and one more for their department. Nobody is grouped yet.
+fn departments(count: Int, people: Size, extras: Extras, seed: Int) -> Summary<Int> {
+  var graph = Description<Int> { groups: [] }
+  for person in 0..people {
+    graph.listed.extend([(person, -1), (person, -2 - person % count)])
+  }
+
+  extras.add_to(edit graph, people, seed)
+  Summary.of(graph.listed.sorted_by(edge => edge.0), Search { rounds: 0, candidates: 0 })
+}
+
+test "a search is quick on two departments that share a system, and have home folders" {
+  folders = Extras { teammates: 0, folders: 1, files: 0, contacts: 0 }
+  search = Search { rounds: each(0, 1, 20) }
+  expect saved_in_time(departments(2, 8000, folders, 0), search, time_per_staff_edge)
+    >= 24_000 - 12_002
 }
