@@ -204,3 +204,14 @@ test "a search is quick on two departments that share a system, and have home fo
   expect saved_in_time(departments(2, 8000, folders, 0), search, time_per_staff_edge)
     >= 24_000 - 12_002
 }
+
+test "a search is quick on any departments, whatever their people have of their own" (
+  count: Few,
+  extras: Extras,
+  rounds: Few,
+  seed: Int,
+) {
+  set_time_limit(120s)
+  unsearched = departments(2 + count, 3000, extras, seed)
+  expect saved_in_time(unsearched, Search { rounds, candidates: 4, seed }, time_per_staff_edge) > 0
+}
