@@ -195,37 +195,38 @@ pub fn Graph.try_merge(edit self, g: Id, h: Id) -> ignorable Bool {
 }
 
 // The number of entries that merging two groups would save, or none unless it would save some. It
-// takes time in proportion to the lighter group, so a hub is cheap to compare with.
+// only reads the close partners of the group that has fewer, so a hub is cheap to compare with, and
+// so are two large groups with many stray edges.
 pub fn Graph.merge_saving(self, g: Id, h: Id) -> Int? {
   proved require g != h
   claim if result is some(saving) { saving > 0 }
   claim if @has_shortest_forms() { (result else 0) == max(@true_saving(g, h), 0) }
 
-  (heavy, light) = @heavier_first(g, h)
+  (heavy, light) = if @close_work(g) >= @close_work(h) { (g, h) } else { (h, g) }
   var saving = @entries(g, g) + @entries(g, h) + @entries(h, h) - @merged_inside(g, h).entries()
-  partners = @tally.rows[light]
+  size = @encoding.groups.members[light].size
+  close = @close_partners(light, size)
   spec var done: [Id] = []
   proof nothing_is_added_up(self, g, h)
-  for other, _ in partners {
-    invariant saving == @saving_so_far(g, h, done)
-    invariant every id: Id { done.has(id) == (partners.has(id) and not _rest.has(id)) }
+  for at, other in close {
+    invariant saving == @saving_so_far(g, h, done) and done == close[..at]
 
     if other != g and other != h { saving += @saving_toward(g, h, other) }
     proof one_more_is_added_up(self, g, h, done, other)
     spec done = done + [other]
   }
 
-  // Where only the heavy group has edges, a list stays as it is and a link costs at least one more
-  // entry, so the saving can only fall from here.
+  // Where the light group has few edges or none, a list stays a list and a link costs at least one
+  // more entry, so the saving can only fall from here.
   linked = @encoding.links.rows[heavy]
   for other in linked {
     invariant saving == @saving_so_far(g, h, done)
     invariant every id: Id {
-      done.has(id) == (partners.has(id) or (linked.has(id) and not _rest.has(id)))
+      done.has(id) == (close.has(id) or (linked.has(id) and not _rest.has(id)))
     }
 
     if saving <= 0 { break }
-    if partners.has(other) { continue }
+    if @tally.get(light, other) >= fewest_close_edges(size) { continue }
     if other != g and other != h { saving += @saving_toward(g, h, other) }
     proof one_more_is_added_up(self, g, h, done, other)
     spec done = done + [other]
@@ -234,6 +235,11 @@ pub fn Graph.merge_saving(self, g: Id, h: Id) -> Int? {
   proof if @has_shortest_forms() { the_rest_save_nothing(self, g, h, heavy, light, done) }
 
   if saving > 0 { saving } else { none }
+}
+
+// The number of partners that have to be read to find a group's close ones.
+fn Graph.close_work(self, group: Id) -> Size {
+  @tally.partners_read(group, fewest_close_edges(@encoding.groups.members[group].size))
 }
 
 fn Graph.saving_toward(self, g: Id, h: Id, other: Id) -> Int {

@@ -38,6 +38,12 @@ pub fn Tally.partners_with(self, group: Id, least: Int) -> List<Id> {
   tier.keys().filter(other => row[other] >= least)
 }
 
+// The number of partners that `partners_with` would read.
+pub fn Tally.partners_read(self, group: Id, least: Int) -> Size {
+  floor = floor_of(least) else return @rows[group].size
+  @tiers.get(group, floor)?.size else 0
+}
+
 pub fn Tally.add_group(edit self) {
   claim @has_same_counts(old self)
 

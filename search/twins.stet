@@ -78,7 +78,11 @@ pub fn Twins.merge_saving(self, graph: Graph, g: Id, h: Id) -> Int? {
   (first, between, second) = (@block(graph, g, g), @block(graph, g, h), @block(graph, h, h))
   var saving = first.saving_with(between) + first.joined(between).saving_with(second)
   var shares_twins = false
-  for other in Set.of(@without_followers(graph.partners(g) + graph.partners(h))) {
+
+  // Toward any other group, both have a list that stays a list.
+  close =
+    [g, h].flat_map(group => graph.close_partners(group, graph.encoding.groups.members[group].size))
+  for other in Set.of(@without_followers(close)) {
     if other == g or other == h { continue }
     saved = @block(graph, g, other).saving_with(@block(graph, h, other))
     saving += saved

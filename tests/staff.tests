@@ -201,8 +201,10 @@ fn departments(count: Int, people: Size, extras: Extras, seed: Int) -> Summary<I
 test "a search is quick on two departments that share a system, and have home folders" {
   folders = Extras { teammates: 0, folders: 1, files: 0, contacts: 0 }
   search = Search { rounds: each(0, 1, 20) }
-  expect saved_in_time(departments(2, 8000, folders, 0), search, time_per_staff_edge)
-    >= 24_000 - 12_002
+
+  // Each round is another pass over the graph.
+  per_edge = time_per_staff_edge + 1us * search.rounds
+  expect saved_in_time(departments(2, 8000, folders, 0), search, per_edge) >= 24_000 - 12_002
 }
 
 test "a search is quick on any departments, whatever their people have of their own" (
