@@ -209,7 +209,13 @@ fn Graph.splitting_toward(self, subgroup: Subgroup, other: Id) -> Int {
 // It takes time in proportion to the group's links, and its exceptions divided by `size`.
 pub fn Graph.close_partners(self, group: Id, size: Int) -> List<Id> {
   claim result.all_distinct(other => other)
-  claim every other: Id { result.has(other) or @is_far(group, other, size) }
+  claim every other: Id {
+    result.has(other) == (@tally.count(group, other) >= fewest_close_edges(size))
+  }
+
+  claim if size >= 0 {
+    every other: Id { result.has(other) or @is_far(group, other, size) }
+  }
 
   @tally.partners_with(group, fewest_close_edges(size))
 }

@@ -125,10 +125,13 @@ proof fn one_more_is_added_up(graph: Graph, g: Id, h: Id, done: [Id], next: Id) 
   )
 }
 
-// Where the light group has no edges, a merge saves nothing, and it only costs anything at a link.
+// Where the light group is far, a merge saves nothing, and it only costs anything at a link.
 proof fn the_rest_save_nothing(graph: Graph, g: Id, h: Id, heavy: Id, light: Id, done: [Id]) {
   require graph.has_shortest_forms(), is_same_pair(heavy, light, g, h), graph.has_pair(g, h)
-  require every other: Id { done.has(other) or graph.tally.count(light, other) == 0 }
+  require every other: Id {
+    done.has(other) or graph.is_far(light, other, graph.members(light).size)
+  }
+
   claim graph.true_saving(g, h) <= graph.saving_so_far(g, h, done)
   claim if every other: Id {
     done.has(other) or not graph.encoding.links.has(heavy, other)
@@ -141,6 +144,8 @@ proof fn the_rest_save_nothing(graph: Graph, g: Id, h: Id, heavy: Id, light: Id,
     done.has(other)
       or (graph.saving_outside(g, h, other) <= 0
         and (graph.encoding.links.has(heavy, other) or graph.saving_outside(g, h, other) == 0))
+  } by {
+    if not done.has(other) { far_partner_saves_nothing(graph, g, h, heavy, light, other) }
   }
 
   sum_le(
@@ -148,6 +153,22 @@ proof fn the_rest_save_nothing(graph: Graph, g: Id, h: Id, heavy: Id, light: Id,
     other => graph.saving_outside(g, h, other),
     other => graph.saving_if_done(g, h, done, other),
   )
+}
+
+proof fn far_partner_saves_nothing(graph: Graph, g: Id, h: Id, heavy: Id, light: Id, other: Id) {
+  require graph.has_shortest_forms(), is_same_pair(heavy, light, g, h), graph.has_pair(g, h)
+  require graph.has_pair(other, other), graph.is_far(light, other, graph.members(light).size)
+  claim graph.saving_outside(g, h, other) <= 0
+  claim graph.encoding.links.has(heavy, other) or graph.saving_outside(g, h, other) == 0
+
+  if other != g and other != h {
+    prove graph.has_true_count(light, other) and graph.has_true_count(heavy, other)
+    arcs_of_no_edges(graph.encoding, graph.members(light), graph.members(other))
+    prove graph.room(light, other) >= 0
+    prove graph.tally.count(light, other) == 0
+      or 2 * graph.tally.count(light, other) < graph.room(light, other)
+    prove graph.encoding.links.has(heavy, other) == graph.should_link(heavy, other)
+  }
 }
 
 // A merge only saves anything if both groups have edges, so it never takes in an isolated node.

@@ -8,6 +8,14 @@ pub type Tally { pub readonly rows: List<Map<Id, Int>>, tiers: Tiers }
   claim every g: Id {
     every h: Id { count_in(@rows, g, h) == count_in(@rows, h, g) }
   }
+  claim are_filed(@rows, @tiers)
+
+spec fn are_filed(rows: [Map<Id, Int>], tiers: Tiers) -> Bool {
+  opaque
+  every g: Id {
+    every h: Id { tiers.has_filed(g, h, count_in(rows, g, h)) }
+  }
+}
 
 spec fn count_in(rows: [Map<Id, Int>], g: Id, h: Id) -> Int {
   if g < rows.size { rows[g].get(h) else 0 } else { 0 }
@@ -30,6 +38,10 @@ pub fn Tally.get(self, g: Id, h: Id) -> Int {
 // The partners that have at least this many edges with a group. It reads none that has an eighth as
 // many or fewer.
 pub fn Tally.partners_with(self, group: Id, least: Int) -> List<Id> {
+  proved require least > 0
+  claim result.all_distinct(other => other)
+  claim every other: Id { result.has(other) == (@count(group, other) >= least) }
+
   row = @rows[group]
   floor = floor_of(least)
     else return row.filter_map((other, edges) => if edges >= least { some(other) } else { none })
