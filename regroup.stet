@@ -48,8 +48,11 @@ pub fn Summary.regroup(edit self, search: Search = Search {}) -> ignorable List<
 
   var moves = List<Move<Node>>()
   for (nodes, destination) in @plan_moves(search) {
+    // The moves so far account for every entry that's been saved.
     invariant @saving().entries()
       == (old self).saving().entries() - moves.sum(move => move.entries_saved)
+
+    // Nothing changes until a move is made.
     invariant if moves.is_empty() { identical(self, old self) }
 
     entries = @saving().entries()

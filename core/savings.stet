@@ -164,10 +164,6 @@ proof fn far_partner_saves_nothing(graph: Graph, g: Id, h: Id, heavy: Id, light:
   if other != g and other != h {
     prove graph.has_true_count(light, other) and graph.has_true_count(heavy, other)
     arcs_of_no_edges(graph.encoding, graph.members(light), graph.members(other))
-    prove graph.room(light, other) >= 0
-    prove graph.tally.count(light, other) == 0
-      or 2 * graph.tally.count(light, other) < graph.room(light, other)
-    prove graph.encoding.links.has(heavy, other) == graph.should_link(heavy, other)
   }
 }
 
