@@ -1,6 +1,6 @@
 import graphsummary { Description, Explanation, Misfit, Summary }
 
-import ./graphs { changed_team, edited_summary }
+import ./graphs { all_edges, changed_team, edited_summary, span }
 
 test "the node that strays furthest comes first, and a lone node never appears" {
   groups: List<List<Int>> = [[1, 2, 3], [4, 5, 6, 7], [8]]
@@ -53,4 +53,11 @@ test "any node, alone or not, is explained by its exceptions" (seed: Int, edits:
     expect summary.explain(node)?.missing.sorted() == other_ends(description.missing, node)
     expect summary.explain(node)?.listed.sorted() == other_ends(description.listed, node)
   }
+}
+
+test "someone who holds two whole roles is no misfit, but is found among the groups of one" {
+  roles = all_edges(span(0, 99), span(-10, -1)) + all_edges(span(100, 199), span(-20, -11))
+  summary = Summary.of(roles + all_edges([0], span(-20, -11)))
+  expect summary.misfits(200).is_empty()
+  expect summary.describe().groups.filter(members => members.size == 1) == [[0]]
 }

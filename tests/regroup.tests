@@ -137,3 +137,16 @@ test "a node finds its new role even if every system is shared by many roles" {
   summary.regroup(Search { candidates: 1 })
   expect span(0, 19).all(role => summary.group_of(3 * role)?.has(3 * role + 300) == true)
 }
+
+test "starting again saves what no single move does, and keeps the nodes in order" {
+  var summary = Summary.of(all_edges(span(0, 999), span(-10, -1)))
+  summary.add_node(-99)
+  for file in 0..100_000 { summary.add_edge(file / 100, 1_000_000 + file) }
+  expect summary.regroup().is_empty() and summary.saving().entries() == 100_001
+
+  var fresh = Summary<Int>.new()
+  for node in summary.nodes() { fresh.add_node(node) }
+  for (a, b) in summary.expand() { fresh.add_edge(a, b) }
+  fresh.merge_similar()
+  expect fresh.saving().entries() <= 2000 and fresh.nodes() == summary.nodes()
+}
