@@ -26,6 +26,9 @@ None.
     model's neighbors. No other edge changes, and my other nodes keep their groups and their order.
 17. Adding a node like another is refused exactly if the node is already there or its model isn't. A
     refusal changes nothing.
+18. Regrouping finds the people who changed role, however many others in their group fit worse.
+19. Summarizing, regrouping and removing don't slow down quadratically because a large group's
+    members each have edges of their own.
 
 ## Other rules
 - Edges have no weight, and "fully linked" inside one group means every two different members.
@@ -38,6 +41,8 @@ None.
 - Moving a whole group to a new group is refused, since it saves nothing.
 - Regrouping reports a merge as a move of the smaller group. If two destinations save as much, it
   prefers a new group, and then the larger one.
+- Members of one group who changed to the same role are reported as one move. If several groups have
+  that role's links, they join the largest.
 - Summaries with the same description give the same moves, so saving and restoring doesn't change
   what a regrouping does.
 - A node that's removed and added again is a new node: last in order, and with nothing left of its

@@ -34,7 +34,7 @@ demo/main.stet is a longer example. Build it with `stet build demo/main.stet -o 
 | `has_edge(a, b)`, `has_node(node)`, `nodes()` | Reads the graph. |
 | `expand()` | Returns every edge. |
 | `saving()` | Counts the edges, links and exceptions, and gives the `fraction()` saved. |
-| `misfits(limit)` | Returns the nodes that fit their groups worst: those in the most exceptions. |
+| `misfits(limit)` | Returns the nodes that fit their groups worst: those in the most exceptions. The person with the most unusual access may be alone in a group, and so be left out (see below). |
 | `explain(node)` | Returns a node's `missing` and `listed` neighbors, or none for an unknown node. |
 | `add_edge(a, b)`, `remove_edge(a, b)`, `add_node(node)` | Edits the graph, and returns whether it changed. |
 | `add_node_like(node, model)` | Adds a node to its model's group, with the model's neighbors, and returns whether it did. |
@@ -45,6 +45,16 @@ demo/main.stet is a longer example. Build it with `stet build demo/main.stet -o 
 | `regroup()` | Searches for moves that save entries, makes them and returns them in order. |
 | `describe()` | Returns the groups, links and exceptions as plain data, which `json.encode` can write. |
 | `Summary.restore(description)` | Rebuilds a summary, or fails with a `BadDescription`. |
+
+**The person with the most unusual access may not be a misfit.** Someone who's like nobody else,
+such as one who holds two whole roles, may be alone in a group, and a node that's alone is never a
+misfit. So if you audit access, look at the groups of one as well:
+
+```stet
+for members in summary.describe().groups {
+  if members is [node] { Console.print("{node} is alone, with {summary.neighbors(node) else []}") }
+}
+```
 
 An edge from a node to itself fails with `SelfLoop`. For a directed graph, with loops or without,
 give each node a source and a target, as in `((a, false), (b, true))` for an edge from a to b.
@@ -78,7 +88,7 @@ If the two should be joined, follow the call with `add_edge(node, model)`.
 
 ## Keeping a summary up to date
 Edits move nobody, and `merge_similar` splits no group, so edits wear the saving down. `regroup`
-wins it back, and says who moved.
+wins back what it can by moving nodes, and says who moved.
 
 ```stet
 var summary = Summary.of([(1, 7), (1, 8), (2, 7), (2, 8), (3, 7), (3, 8), (4, 9), (5, 9)])
@@ -98,33 +108,70 @@ Console.print("{summary.describe().groups}")  // [[7, 8], [2], [3, 4, 5], [9]]
 `try_move` changes nothing and returns false if the move saves nothing, if it names no node, an
 unknown node or members of different groups, or if its destination is unknown or is their own group.
 
-`regroup` tries whole groups, each set of twins within a group, and single nodes, with a group's
-worst misfits first. Each `Move` has its `nodes`, its `destination` and its `entries_saved`, and
-passing them to `try_move` in order on the earlier summary gives the same groups. It takes a
-`Search` too. Each move is tried against a new group and up to `candidates` others, and in the first
-`rounds` passes, against one more that's found by a sketch. It makes at most `rounds + candidates`
-passes, and stops at one that finds nothing. If `candidates` is at least the number of nodes, those
-bounds are lifted, and no move of the three kinds that would save an entry is left.
+`regroup` tries whole groups, then the members of each group who changed to the same role, and then
+each set of twins within a group and single nodes, with the worst misfits first. Each `Move` has its
+`nodes`, its `destination` and its `entries_saved`, and passing them to `try_move` in order on the
+earlier summary gives the same groups.
+
+It takes a `Search` too, which bounds its work:
+- **Destinations.** Each group, set of twins or node is tried against a new group and up to
+  `candidates` others, and in the first `rounds` passes, against one more that's found by a sketch.
+- **Passes.** It makes at most `rounds + candidates`, and stops at one that finds nothing. The first
+  looks at every group. After one that saves under 1% of the entries, the next looks only at the
+  groups that it changed.
+- **Members.** Trying a member reads all of its group's links. So **a node can be left untried if
+  its group has more links than the average member has exceptions,** once those who fit worse have
+  used up the group's share of the work. In any other group, a pass tries every member.
+
+That last bound doesn't apply to someone who changed role: a member who has most of each group that
+one other group is linked to, and under half of any other group that has a link. Edges to things
+that are in no link, such as a home folder, don't count. Those members are always tried against that
+role's group, however many others fit worse.
+
+If `candidates` is at least the number of nodes, all the bounds are lifted, and no move of a group,
+a set of twins or a single node that would save an entry is left.
 
 | Call | Its time is in proportion to |
 |-|-|
 | `explain` | The node's exceptions. |
-| `try_move` | The nodes, their exceptions and the number of groups that their group has any edge to. An accepted move to another group adds the cost of a merge. |
-| `remove_node` | The node's exceptions and the number of groups that its group has any edge to. It doesn't depend on the size of the group. |
+| `try_move` | The nodes, their exceptions, their group's links and the exceptions of its average member. An accepted move to another group adds the cost of a merge. |
+| `remove_node` | The node's exceptions, its group's links and the exceptions of the group's average member. It doesn't depend on the size of the group, even if the other members have edges of their own. |
 | `regroup` | The nodes and entries, times `candidates`, in each pass. With a candidate for every node, a pass may compare each set of twins with every group. |
 
 Like an edit, a move or a removal also rewrites the exceptions of any pair that it tips into its
 other form. Apart from that, none of them expands a link. `regroup` searches a copy of the summary,
 so it needs that much memory again while it runs.
 
-In bench/main.stet, one node in 20 changes its neighbors. Regrouping then took about half as long as
-a new summary on the blocks and communities, as long on the web pages, and almost three times as
-long on the random graph. A removal averaged under 50 µs. From a group that has stray edges to
-100,000 other groups, it took 0.3 ms.
+In bench/main.stet, one node in 20 changes its neighbors. Regrouping then took about a third as long
+as a new summary on the blocks and communities, twice as long on the web pages, and almost three
+times as long on the random graph. A removal averaged under 60 µs. In test/staff.stet, a role has
+200,000 people who each have a home folder. Regrouping took 4 s after 40,000 of them changed role,
+and removing them all took half a second.
 
 A removed node's value and edges are freed, but its number is never used again. That holds about 230
 bytes for as long as the summary lives, and calls that visit every node still step over it.
 `Summary.restore(summary.describe())` frees those, and lists the nodes group by group.
+
+### Starting again
+Regrouping makes only moves that each save an entry, so **it can leave a summary far longer than a
+new one,** and the promise about the twin count below doesn't cover it. Summarize 1,000 people with
+the same 10 systems, and then give each 100 files of their own. That's 100,001 entries, and no move
+saves any, since a person's files only save once they're grouped and the person is alone. A new
+summary has 2,000, which is 50 times fewer.
+
+To start again from the current graph, build a new summary. This expands every edge, and forgets the
+old groups.
+
+```stet
+var fresh = Summary<Int>.new()
+for node in summary.nodes() { fresh.add_node(node) }
+for (a, b) in summary.expand() { fresh.add_edge(a, b) }
+fresh.merge_similar()
+if fresh.saving().entries() < summary.saving().entries() { summary = fresh }
+```
+
+`Summary.of(summary.expand())` is shorter, but it loses the nodes that have no edges, and the order
+of the others.
 
 ## The search and its cost
 Two nodes are **twins** if they have exactly the same neighbors, leaving each other aside. Put each
@@ -205,14 +252,15 @@ which rewrites that pair's exceptions. `try_merge` does that too for each pair t
   roles and with hubs, and on every graph of five nodes.
 - That the search finds planted groups, leaves no saving merge if it has a candidate for every node
   and gives the same groups for the same seed.
-- That its work stays in proportion to the edges, on graphs that are built to slow it down.
-- That `regroup` finds those who changed role, leaves no saving move if it has a candidate for every
-  node, and gives the same moves for the same description and settings. With fewer candidates, it
-  can miss such nodes in a large group, or take minutes to move them (REVIEWS.md).
+- That its work stays in proportion to the edges, on graphs that are built to slow it down. Those
+  include large groups whose members have drawn folders, files and contacts of their own.
+- That `regroup` finds those who changed role, however many others fit worse. Also that it leaves no
+  saving move if it has a candidate for every node, and gives the same moves for the same
+  description and settings.
 - That each of its moves, made by hand, saves just what was reported. That `try_move` accepts each
   one is checked on every call.
 - That the work of `regroup` follows the nodes and entries, and that of `remove_node` doesn't follow
-  the size of the group.
+  the size of the group, also where the members have edges of their own.
 - That `add_node_like` takes no pass over the linked groups' members, its own group or the graph.
 - Writing and reading JSON, the order of a description's lists, and which `BadDescription` a refusal
   gives.

@@ -1,4 +1,6 @@
 # Reviews
+Bugs 1 to 3 below have been fixed, and the owner has settled both reviews' questions. README.md says
+what holds today.
 
 ## 2027-01-08, at 8d95cc2
 I found no lost edge, wrong answer or panic. Both bugs are in `regroup`, on large groups whose
