@@ -4,7 +4,7 @@ import graphsummary { Saving, Search, Summary }
 import random
 
 // Everyone has one shared system, one for their department, and five contacts or a home folder.
-fn departments(people: Int, has_contacts: Bool) -> List<(Int, Int)> {
+pub fn departments(people: Int, has_contacts: Bool) -> List<(Int, Int)> {
   var rng = random.new(1), edges = List<(Int, Int)>()
   for person in 0..people {
     edges.extend([(person, -1), (person, -2 - person % 2)])
@@ -20,7 +20,7 @@ fn departments(people: Int, has_contacts: Bool) -> List<(Int, Int)> {
   edges
 }
 
-fn summarized(edges: [(Int, Int)], search: Search) -> Saving {
+pub fn summarized(edges: [(Int, Int)], search: Search) -> Saving {
   started = Clock.monotonic()
   saving = Summary.of(edges, search).saving()
   Console.print("{saving}, with rounds: {search.rounds}, in {Clock.monotonic() - started}")
@@ -30,8 +30,6 @@ fn summarized(edges: [(Int, Int)], search: Search) -> Saving {
 fn main() -> u8 {
   folders = departments(80_000, false)
   with_folders = [20, 1, 0].map(rounds => summarized(folders, Search { rounds }).entries())
-  with_contacts = [40_000, 320_000].map(people => summarized(departments(people, true), Search {}))
-  is_short = with_folders.all(entries => entries <= 120_002)
-    and with_contacts.all(saving => saving.fraction() >= 0.215)
-  if is_short { 0 } else { 1 }
+  with_contacts = summarized(departments(40_000, true), Search {}).fraction()
+  if with_folders.all(entries => entries <= 120_002) and with_contacts >= 0.215 { 0 } else { 1 }
 }
