@@ -61,3 +61,14 @@ test "someone who holds two whole roles is no misfit, but is found among the gro
   expect summary.misfits(200).is_empty()
   expect summary.describe().groups.filter(members => members.size == 1) == [[0]]
 }
+
+test "misfits that tie follow the order of the nodes, which restoring changes" {
+  var summary = Summary.of(all_edges(span(1, 3), span(7, 8)))
+  summary.remove_edge(2, 7)
+  expect summary.nodes() == [1, 7, 8, 2, 3]
+  expect summary.misfits(10).map(misfit => misfit.node) == [7, 2]
+
+  restored = Summary.restore(summary.describe())
+  expect restored.nodes() == [1, 2, 3, 7, 8]
+  expect restored.misfits(10).map(misfit => misfit.node) == [2, 7]
+}

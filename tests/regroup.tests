@@ -1,4 +1,5 @@
-import graphsummary { Description, Destination, Move, Search, Summary }
+import graphsummary { Description, Destination, Move, Saving, Search, Summary }
+import json
 import random
 
 import ./graphs { all_edges, changed_team, edited_summary, rewire, span, team_with_extra_system }
@@ -52,6 +53,93 @@ test "a merge names the smaller group" {
   groups: List<List<Int>> = [[1, 2, 3], [4], [5, 6]]
   var summary = Summary.restore(Description { groups, links: [(0, 2), (1, 2)] })
   expect regroup_and_replay(edit summary).map(move => move.nodes) == [[4]]
+}
+
+// Two teams share the systems 21 to 23, and one has 31 too and the other 32. Node 3 is still in a
+// third team, but has these systems in place of that team's.
+fn office(first: [Int], second: [Int], systems: [Int]) -> Summary<Int> {
+  var summary = Summary.restore(Description {
+    groups: [span(1, 3), first, second, span(11, 13), span(21, 23), [31], [32]],
+    links: [(0, 3), (1, 4), (1, 5), (2, 4), (2, 6)],
+  })
+
+  rewire(edit summary, 3, systems)
+  summary
+}
+
+// The entries that moving node 3 by hand would save.
+fn saved_by_moving_3(take summary: Summary<Int>, destination: Destination<Int>) -> Int {
+  entries = summary.saving().entries()
+  expect summary.try_move([3], destination)
+  entries - summary.saving().entries()
+}
+
+test "of two groups that save as much, a node moves to the larger" {
+  (first, second, larger) = each((span(4, 6), span(7, 8), 4), (span(4, 5), span(6, 8), 6))
+  var summary = office(first, second, [21, 22, 23, 31, 32])
+  expect summary.saving().entries() == 13
+  for host in [4, 8] { expect saved_by_moving_3(summary, :group_of(host)) == 7 }
+  expect regroup_and_replay(edit summary)
+    == [Move { nodes: [3], destination: :group_of(larger), entries_saved: 7 }]
+}
+
+test "a node moves to a new group if that saves as much as joining one" {
+  var summary = office(span(4, 6), span(7, 8), span(21, 23))
+  expect summary.saving().entries() == 11
+  for host in [4, 8] { expect saved_by_moving_3(summary, :group_of(host)) == 5 }
+  expect regroup_and_replay(edit summary)
+    == [Move { nodes: [3], destination: :new_group, entries_saved: 5 }]
+}
+
+// A new summary of two roles of 100 people, who each have their role's systems and a home folder.
+fn summarized_staff() -> Summary<Int> {
+  edges = span(0, 199).flat_map(person => {
+    systems = if person < 100 { span(-10, -1) } else { span(-20, -11) }
+    all_edges([person], systems.reversed() + [10_000_000 + person])
+  })
+
+  summary = Summary.of(edges)
+  expect summary.saving().entries() == 202
+  summary
+}
+
+test "someone who has most of another role joins it, with one round and no candidates" {
+  var summary = summarized_staff()
+  for system in 2..=10 { summary.remove_edge(3, -system) }
+  for system in 12..=20 { summary.add_edge(3, -system) }
+  expect summary.saving().entries() == 220
+  expect regroup_and_replay(edit summary, Search { rounds: 1, candidates: 0 })
+    == [Move { nodes: [3], destination: :group_of(100), entries_saved: 16 }]
+  expect summary.explain(3)?.missing == [-11]
+  expect summary.explain(3)?.listed.sorted() == [-1, 10_000_003]
+}
+
+test "people who swap roles make one move each way" {
+  var summary = summarized_staff()
+  for person in [3, 5, 100, 101, 102] {
+    systems = if person < 100 { span(-20, -11) } else { span(-10, -1) }
+    rewire(edit summary, person, systems + [10_000_000 + person])
+  }
+
+  expect summary.saving().entries() == 302
+  expect regroup_and_replay(edit summary).map(move => (move.nodes, move.entries_saved)).sorted()
+    == [([3, 5], 40), ([100, 101, 102], 60)]
+}
+
+test "a summary that's been through JSON makes the same move as the original" {
+  var summary = Summary.of(
+    all_edges<Text>(["ann", "bo", "cy"], ["git", "logs"])
+      + all_edges<Text>(["di", "ed"], ["ledger", "payroll"])
+  )
+  for system in ["git", "logs"] { summary.remove_edge("cy", system) }
+  for system in ["ledger", "payroll"] { summary.add_edge("cy", system) }
+  expect summary.saving() == Saving { edges: 10, links: 2, exceptions: 4 }
+
+  saved = json.encode(summary.describe())
+  var restored = Summary.restore(json.decode_strict<Description<Text>>(saved))
+  moves = summary.regroup()
+  expect moves == [Move<Text> { nodes: ["cy"], destination: :group_of("di"), entries_saved: 4 }]
+  expect restored.regroup() == moves
 }
 
 test "with no rounds and no candidates, or no nodes, there are no moves" {
