@@ -2,10 +2,10 @@ import graphsummary { BadDescription, Description, Saving, Summary }
 import json
 import random { Rng }
 
-import ./graphs { edited_summary }
+import ./helpers/graphs { all_edges, edited_summary, span }
 
 test "a description has the groups, the links and both kinds of exception" {
-  var summary = Summary.of(List.filled_by(9, at => (at / 3, 10 + at % 3)))
+  var summary = Summary.of(all_edges(span(0, 2), span(10, 12)))
   summary.remove_edge(12, 1)
   summary.add_edge(99, 0)
   expect summary.describe() == Description {

@@ -5,7 +5,7 @@ import graphsummary { Description, Search, Summary }
 import random
 import tasks
 
-import ./graphs { span }
+import ./helpers/graphs { Few, span }
 
 const time_per_edge = 10us
 const time_per_entry = 20us
@@ -101,8 +101,6 @@ test "nodes that would all join one group, but not each other, join it quickly" 
 test "a search is quick even if each merge only leads to one more" {
   expect saved_in_time(dominoes(4000), short_search) > 0
 }
-
-pub type Few = Int where 0 <= it <= 4
 
 test "a search is quick on any crowd around a few hubs" (hubs: Few, leaves: Few, seed: Int) {
   crowd = Crowd { members: 600, hubs: hubs + 1, leaves }

@@ -1,6 +1,6 @@
 import graphsummary { Description, Explanation, Misfit, Summary }
 
-import ./graphs { all_edges, changed_team, edited_summary, span }
+import ./helpers/graphs { all_edges, changed_team, edited_summary, span }
 
 test "the node that strays furthest comes first, and a lone node never appears" {
   groups: List<List<Int>> = [[1, 2, 3], [4, 5, 6, 7], [8]]

@@ -1,6 +1,6 @@
 import graphsummary { Description, Destination, Saving, Summary }
 
-import ./graphs { all_edges, changed_team, span, team_with_extra_system }
+import ./helpers/graphs { all_edges, changed_team, span, team_with_extra_system }
 
 fn expect_refused(before: Summary<Int>, nodes: [Int], destination: Destination<Int>) {
   var summary = copy before

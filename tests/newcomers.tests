@@ -1,6 +1,6 @@
 import graphsummary { Description, Explanation, Saving, Summary }
 
-import ./graphs { all_edges, edited_summary, expect_saving, span }
+import ./helpers/graphs { all_edges, edited_summary, expect_saving, span }
 
 fn team_of_three() -> Summary<Int> { Summary.of(all_edges(span(1, 3), span(11, 13))) }
 

@@ -2,7 +2,9 @@ import graphsummary { Description, Destination, Move, Saving, Search, Summary }
 import json
 import random
 
-import ./graphs { all_edges, changed_team, edited_summary, rewire, span, team_with_extra_system }
+import ./helpers/graphs {
+  all_edges, changed_team, clique, edited_summary, rewire, span, team_with_extra_system,
+}
 
 // Regroups, and expects the moves to be just what happened: each is accepted when it's made by
 // hand, saves what it says and takes only its nodes, to where it says.
@@ -34,8 +36,6 @@ test "twins leave together where none would alone" {
   expect summary.saving().entries() == 3
   expect regroup_and_replay(edit summary).is_empty()
 }
-
-fn clique(nodes: [Int]) -> List<(Int, Int)> { all_edges(nodes, nodes).filter(((a, b)) => a < b) }
 
 test "a node that changed cliques is moved, which no merge could do" {
   var summary = Summary.of(clique(span(0, 5)) + clique(span(6, 11)))
@@ -148,13 +148,13 @@ test "with no rounds and no candidates, or no nodes, there are no moves" {
   expect empty.regroup().is_empty()
 }
 
-type Few = Int where 0 <= it <= 3
+type LowSetting = Int where 0 <= it <= 3
 
 test "any settings keep the edges, and give the same moves again, also after a restore" (
   seed: Int,
   edits: u8,
-  rounds: Few,
-  candidates: Few,
+  rounds: LowSetting,
+  candidates: LowSetting,
 ) {
   before = edited_summary(seed, edits)
   search = Search { rounds, candidates, seed }

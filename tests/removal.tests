@@ -1,6 +1,6 @@
 import graphsummary { Description, Saving, Summary }
 
-import ./graphs { all_edges, edited_summary, expect_saving, rewire, span }
+import ./helpers/graphs { all_edges, edited_summary, expect_saving, rewire, span }
 
 test "a pair of groups takes its shorter form as one of them empties" {
   var summary = Summary.of(all_edges(span(1, 3), span(11, 13)))

@@ -3,28 +3,22 @@ import random
 
 import ../bench/samples { Shape, sample }
 import ../core/model { Model }
-
-fn biclique(left: Int, right: Int) -> List<(Int, Int)> {
-  List.filled_by(left * right, at => (at / right, left + at % right))
-}
+import ./helpers/graphs { all_edges, clique, span }
 
 test "two sides that are fully linked take one entry" {
   (left, right) = each((1, 2), (1, 500), (20, 30))
-  expect Summary.of(biclique(left, right)).saving()
-    == Saving { edges: left * right, links: 1, exceptions: 0 }
+  edges = all_edges(span(0, left - 1), span(left, left + right - 1))
+  expect Summary.of(edges).saving() == Saving { edges: left * right, links: 1, exceptions: 0 }
 }
 
 test "a clique takes one entry" {
-  var edges = List<(Int, Int)>()
-  for a in 0..each(3, 4, 40) {
-    for b in 0..a { edges.push((a, b)) }
-  }
-
+  // Each node in turn is joined to those before it.
+  edges = clique(span(0, each(3, 4, 40) - 1)).map(((a, b)) => (b, a)).sorted()
   expect Summary.of(edges).saving() == Saving { edges: edges.size, links: 1, exceptions: 0 }
 }
 
 test "a missing edge and a stray edge are the only exceptions" {
-  edges = biclique(8, 9).filter(edge => edge != (2, 12)) + [(0, 1)]
+  edges = all_edges(span(0, 7), span(8, 16)).filter(edge => edge != (2, 12)) + [(0, 1)]
   summary = Summary.of(edges, Search { seed: each(0..20) })
   expect summary.saving() == Saving { edges: 72, links: 1, exceptions: 2 }
 }
@@ -36,7 +30,7 @@ test "repeated edges count once, and a self-loop is refused" {
 }
 
 test "a node that's added later joins its like at the next search" {
-  var summary = Summary.of(biclique(3, 4))
+  var summary = Summary.of(all_edges(span(0, 2), span(3, 6)))
   for node in 3..7 { summary.add_edge(99, node) }
   expect summary.saving() == Saving { edges: 16, links: 2, exceptions: 0 }
   summary.merge_similar()
@@ -75,7 +69,7 @@ test "nodes with no edges are never merged" {
 }
 
 test "with no search, the summary is the list of edges" {
-  summary = Summary.of(biclique(3, 4), Search { rounds: 0, candidates: 0 })
+  summary = Summary.of(all_edges(span(0, 2), span(3, 6)), Search { rounds: 0, candidates: 0 })
   expect summary.saving() == Saving { edges: 12, links: 0, exceptions: 12 }
 }
 

@@ -4,8 +4,8 @@ import graphsummary { Description, Saving, Search, Summary }
 import random
 import tasks
 
-import ./graphs { all_edges, expect_saving, span }
-import ./growth { Few, regrouped_in_time, saved_in_time }
+import ./helpers/graphs { Few, all_edges, expect_saving, span }
+import ./growth { regrouped_in_time, saved_in_time }
 
 const first_folder = 10_000_000
 const time_per_removed_entry = 2us

@@ -4,31 +4,21 @@ import graphsummary { Saving, Search, Summary }
 import random { Rng }
 
 import ../bench/samples { Edges, sample }
-
-// Joins each of the first nodes to each of the second. Both ranges include their ends.
-fn block(first: (Int, Int), second: (Int, Int)) -> Edges {
-  var edges = Edges()
-  for a in first.0..=first.1 {
-    for b in second.0..=second.1 { edges.push((a, b)) }
-  }
-
-  edges
-}
-
-fn clique(low: Int, high: Int) -> Edges {
-  block((low, high), (low, high)).filter(((a, b)) => a < b)
-}
+import ./helpers/graphs { Few, all_edges, clique, span }
 
 // Five suppliers each have 500 customers of their own, and share 1,000 more.
 fn suppliers() -> Edges {
   var edges = Edges()
-  for h in 1..=5 { edges.append(block((h, h), (10_000 * h, 10_000 * h + 499))) }
-  edges + block((1, 5), (100_000, 100_999))
+  for h in 1..=5 {
+    edges.append(all_edges([h], span(10_000 * h, 10_000 * h + 499)))
+  }
+
+  edges + all_edges(span(1, 5), span(100_000, 100_999))
 }
 
 // Two teams of five each use ten systems, five of them shared.
 fn teams() -> Edges {
-  block((0, 4), (10_000, 10_009)) + block((5, 9), (10_005, 10_014))
+  all_edges(span(0, 4), span(10_000, 10_009)) + all_edges(span(5, 9), span(10_005, 10_014))
 }
 
 // Runs a test for each seed from 0 to 19, with the edges as they're given and then shuffled.
@@ -65,8 +55,8 @@ test "a missing edge and a stray edge don't hide the suppliers' groups" {
 }
 
 test "a search after edits groups the twins, apart from those that would save nothing" {
-  var edges = block((1, 1), (10_000, 10_009)) + block((2, 2), (20_000, 20_009))
-  edges.append(block((1, 2), (100_000, 100_019)) + [(5, 6)])
+  var edges = all_edges([1], span(10_000, 10_009)) + all_edges([2], span(20_000, 20_009))
+  edges.append(all_edges(span(1, 2), span(100_000, 100_019)) + [(5, 6)])
   var summary = each_summary(edges, Search { rounds: 0, candidates: 0 })
   for node in [7, 8] { summary.add_node(node) }
   summary.merge_similar(Search { seed: each(0..20) })
@@ -75,12 +65,12 @@ test "a search after edits groups the twins, apart from those that would save no
 }
 
 test "two cliques that overlap take five entries" {
-  saving = each_summary(clique(0, 19) + clique(10, 29)).saving()
+  saving = each_summary(clique(span(0, 19)) + clique(span(10, 29))).saving()
   expect saving.edges == 335 and saving.entries() <= 5
 }
 
 test "the two ends of a missing edge still join their sides, though each side is all twins" {
-  edges = block((0, 7), (8, 16)).filter(edge => edge != (2, 12)) + [(0, 1)]
+  edges = all_edges(span(0, 7), span(8, 16)).filter(edge => edge != (2, 12)) + [(0, 1)]
   expect each_summary(edges).saving() == Saving { edges: 72, links: 1, exceptions: 2 }
 }
 
@@ -108,18 +98,18 @@ fn twin_count(edges: Edges) -> Int {
 }
 
 expect twin_count(teams()) == 4 and twin_count(suppliers()) == 10
-expect twin_count(clique(0, 19) + clique(10, 29)) == 5 and twin_count([(5, 6)]) == 1
+expect twin_count(clique(span(0, 19)) + clique(span(10, 29))) == 5 and twin_count([(5, 6)]) == 1
 
 // Draws a graph of roles with these numbers of members. Each pair of roles, and each role with
 // itself, has all of its edges or none.
 fn roles(sizes: [Int], density: F64, edit rng: Rng) -> Edges {
   var edges = Edges()
   for role, size in sizes {
-    members = (1000 * role, 1000 * role + size - 1)
-    if rng.chance(density) { edges.append(clique(members.0, members.1)) }
+    members = span(1000 * role, 1000 * role + size - 1)
+    if rng.chance(density) { edges.append(clique(members)) }
     for other in 0..role {
       if rng.chance(density) {
-        edges.append(block(members, (1000 * other, 1000 * other + sizes[other] - 1)))
+        edges.append(all_edges(members, span(1000 * other, 1000 * other + sizes[other] - 1)))
       }
     }
   }
@@ -131,9 +121,9 @@ fn roles(sizes: [Int], density: F64, edit rng: Rng) -> Edges {
 fn crowds(hubs: Int, edit rng: Rng) -> Edges {
   var edges = Edges()
   for crowd in 1..=2 * hubs {
-    members = (1000 * crowd, 1000 * crowd + rng.below(40))
+    members = span(1000 * crowd, 1000 * crowd + rng.below(40))
     for hub in 0..hubs {
-      if hub == crowd % hubs or rng.chance(0.4) { edges.append(block((hub, hub), members)) }
+      if hub == crowd % hubs or rng.chance(0.4) { edges.append(all_edges([hub], members)) }
     }
   }
 
@@ -164,8 +154,6 @@ fn expect_within_twin_count(take edges: Edges, edit rng: Rng) {
   }
 }
 
-type Few = Int where 0 <= it <= 4
-
 test "roles that overlap never take more than their twin count" (noise: Few, seed: Int) {
   var rng = random.new(seed)
   for largest in [2, 4, 10] {
@@ -183,7 +171,7 @@ test "crowds around hubs never take more than their twin count" (hubs: Few, nois
 }
 
 test "no graph of five nodes takes more than its twin count" {
-  pairs = clique(0, 4)
+  pairs = clique(span(0, 4))
   for choice in 0..1 << pairs.size {
     var edges = Edges()
     for at, pair in pairs {
@@ -210,7 +198,7 @@ test "crowds that are added to a summary with groups keep to their twin count" (
   hubs: Few,
   seed: Int,
 ) {
-  var rng = random.new(seed), summary = Summary.of(block((-9, -5), (-4, -1)))
+  var rng = random.new(seed), summary = Summary.of(all_edges(span(-9, -5), span(-4, -1)))
   edges = crowds(hubs + 2, edit rng)
   for (a, b) in edges { summary.add_edge(a, b) }
   summary.merge_similar(Search { seed })
@@ -219,7 +207,7 @@ test "crowds that are added to a summary with groups keep to their twin count" (
 
 test "any block with a missing edge and a stray edge takes three entries" (seed: Int) {
   var rng = random.new(seed)
-  var edges = block((0, 3 + rng.below(10)), (100, 103 + rng.below(10)))
+  var edges = all_edges(span(0, 3 + rng.below(10)), span(100, 103 + rng.below(10)))
   _ = edges.swap_remove(rng.below(edges.size))
   edges.push((rng.below(3), 3))
   rng.shuffle(edit edges)

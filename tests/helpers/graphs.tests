@@ -1,7 +1,10 @@
-// Summaries for the other tests to examine.
+// Small graphs and summaries for tests to examine, and the pieces that they're built from.
 
 import graphsummary { Saving, Search, Summary }
 import random
+
+// A small count, for a test to draw.
+pub type Few = Int where 0 <= it <= 4
 
 // The numbers from `first` to `last`, including both.
 pub fn span(first: Int, last: Int) -> List<Int> {
@@ -11,6 +14,11 @@ pub fn span(first: Int, last: Int) -> List<Int> {
 // An edge from each node on the left to each on the right.
 pub fn all_edges<Node: Copy + Owned>(left: [Node], right: [Node]) -> List<(Node, Node)> {
   left.flat_map(a => right.map(b => (a, b)))
+}
+
+// An edge between every two of the nodes, with the lower one first.
+pub fn clique(nodes: [Int]) -> List<(Int, Int)> {
+  all_edges(nodes, nodes).filter(((a, b)) => a < b)
 }
 
 // Replaces all of a node's edges.
