@@ -3,31 +3,9 @@
 
 import graphsummary { Description, Search, Summary }
 import random
-import tasks
 
 import ./helpers/graphs { Few, span }
-
-const time_per_edge = 10us
-const time_per_entry = 20us
-
-// A short search leaves room under the limit for graphs that are large enough to show the growth.
-const short_search = Search { rounds: 0, candidates: 4 }
-
-// Returns the number of entries that a search saves, and fails the test if it takes too long.
-pub fn saved_in_time(
-  before: Summary<Int>,
-  search: Search,
-  per_edge: Duration = time_per_edge,
-) -> Int {
-  limits = tasks.Limits { cpu: :total(per_edge * before.saving().edges) }
-  after = tasks.isolated(limits: limits, () => {
-    var summary = copy before
-    summary.merge_similar(search)
-    summary.saving()
-  })
-
-  before.saving().entries() - after.entries()
-}
+import ./helpers/timing { in_time, regrouped_in_time, saved_in_time, short_search, time_per_entry }
 
 // Adds a group of new nodes, and returns its position.
 fn add_group(edit graph: Description<Int>, size: Size) -> Int {
@@ -141,17 +119,6 @@ test "a search is quick if twins wait while a crowd merges around them" {
   expect saved_in_time(unsearched, Search { rounds: 3, candidates: 0 }) >= edges.size - 4000
 }
 
-// Returns the summary after a regrouping, and fails the test unless that takes time in proportion
-// to the nodes and entries.
-pub fn regrouped_in_time(before: Summary<Int>, search: Search = short_search) -> Summary<Int> {
-  size = before.nodes().size + before.saving().entries()
-  tasks.isolated(limits: tasks.Limits { cpu: :total(time_per_entry * size) }, () => {
-    var summary = copy before
-    summary.regroup(search)
-    summary
-  })
-}
-
 test "regrouping is quick if no two of a group are twins, and it has many links" {
   // Each hub has leaves that keep it apart from the others, and lacks an edge to one member.
   var graph = Description<Int> { groups: [] }
@@ -191,8 +158,7 @@ test "removing a node takes no pass over its group or the graph" {
   graph.links.push((add_group(edit graph, 20_000), add_group(edit graph, 20_000)))
   before = Summary.restore(graph)
   nodes = each(span(1, 19_999), span(2, 20_000).reversed())
-  after = tasks.isolated(limits: tasks.Limits { cpu: :total(time_per_entry * 20_000) }, () => {
-    var summary = copy before
+  after = in_time(time_per_entry * 20_000, before, summary => {
     for node in nodes { summary.remove_node(node) }
     summary.saving()
   })
@@ -211,8 +177,7 @@ test "adding a node like another takes no pass over its neighbors, its group or 
   }
 
   before = Summary.restore(graph)
-  after = tasks.isolated(limits: tasks.Limits { cpu: :total(time_per_entry * 10_000) }, () => {
-    var summary = copy before
+  after = in_time(time_per_entry * 10_000, before, summary => {
     for model in 1..=10_000 { _ = summary.add_node_like(-model, model) }
     summary.saving()
   })

@@ -2,13 +2,11 @@
 
 import graphsummary { Description, Saving, Search, Summary }
 import random
-import tasks
 
 import ./helpers/graphs { Few, all_edges, expect_saving, span }
-import ./growth { regrouped_in_time, saved_in_time }
+import ./helpers/timing { regrouped_in_time, removed_in_time, saved_in_time }
 
 const first_folder = 10_000_000
-const time_per_removed_entry = 2us
 const time_per_staff_edge = 20us
 
 // With few candidates, the limits on time are tight enough to show the growth.
@@ -48,17 +46,6 @@ fn add_files(edit summary: Summary<Int>, people: [Int]) {
   for (person, file) in all_edges(people, span(0, 24)) {
     summary.add_edge(person, 2 * first_folder + 25 * person + file)
   }
-}
-
-// Returns the totals after some removals, and fails the test unless those take time in proportion
-// to the entries.
-fn removed_in_time(before: Summary<Int>, nodes: [Int]) -> Saving {
-  limits = tasks.Limits { cpu: :total(time_per_removed_entry * before.saving().entries()) }
-  tasks.isolated(limits: limits, () => {
-    var summary = copy before
-    for node in nodes { summary.remove_node(node) }
-    summary.saving()
-  })
 }
 
 test "removing a role is quick if its people have home folders" {
