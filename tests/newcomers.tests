@@ -1,6 +1,8 @@
 import graphsummary { Description, Explanation, Saving, Summary }
 
+import ./helpers/crowds { add_group }
 import ./helpers/graphs { all_edges, edited_summary, expect_saving, span }
+import ./helpers/timing { in_time, time_per_entry }
 
 fn team_of_three() -> Summary<Int> { Summary.of(all_edges(span(1, 3), span(11, 13))) }
 
@@ -105,4 +107,23 @@ test "a newcomer gets its model's edges and group, and nothing else changes" (
 
   summary.remove_node(node)
   expect summary.describe() == before.describe()
+}
+
+test "adding a node like another takes no pass over its neighbors, its group or the graph" {
+  var graph = Description<Int> { groups: [] }
+  graph.links.push((add_group(edit graph, 10_000), add_group(edit graph, 10_000)))
+
+  // Each member has a stray edge to a node of its own, and only the model's should cost anything.
+  for member in 1..=10_000 {
+    stray = add_group(edit graph, 1)
+    graph.listed.push((member, graph.groups[stray][0]))
+  }
+
+  before = Summary.restore(graph)
+  after = in_time(time_per_entry * 10_000, before, summary => {
+    for model in 1..=10_000 { _ = summary.add_node_like(-model, model) }
+    summary.saving()
+  })
+
+  expect after.edges == 20_000 * 10_001 and after.entries() == 20_001
 }
