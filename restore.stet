@@ -106,7 +106,7 @@ fn Summary.try_add_group(edit self, members: [Node]) -> Id? {
 
     if @has_node(node) { return none }
     id = @ensure_id(node)
-    if id != first { @graph.merge(first, id) }
+    if id != first { @graph.merge_while_edgeless(first, id) }
   }
 
   first

@@ -7,13 +7,13 @@ import ./sums { cross_sum, is_divided, sum_of_both, sum_of_parts }
 
 // The number of ways to follow an edge from `left` to `right`. An edge inside one list counts
 // twice.
-pub spec fn arcs(graph: Encoding, left: [Id], right: [Id]) -> Int {
+pub spec fn arcs(encoding: Encoding, left: [Id], right: [Id]) -> Int {
   opaque
-  left.sum(a => degree(graph, a, right))
+  left.sum(a => degree(encoding, a, right))
 }
 
-spec fn degree(graph: Encoding, a: Id, right: [Id]) -> Int {
-  right.count(b => graph.has_edge(a, b))
+spec fn degree(encoding: Encoding, a: Id, right: [Id]) -> Int {
+  right.count(b => encoding.has_edge(a, b))
 }
 
 pub proof fn arcs_of_same_edges(before: Encoding, after: Encoding, left: [Id], right: [Id]) {
@@ -29,41 +29,49 @@ pub proof fn arcs_of_twin(before: Encoding, after: Encoding, model: Id, twin: Id
   claim arcs(after, [twin], right) == arcs(before, [model], right)
 }
 
-pub proof fn arcs_of_joined(graph: Encoding, first: [Id], second: [Id], other: [Id]) {
-  claim arcs(graph, first + second, other) == arcs(graph, first, other) + arcs(graph, second, other)
-  claim arcs(graph, other, first + second) == arcs(graph, other, first) + arcs(graph, other, second)
-  claim arcs(graph, [], other) == 0 and arcs(graph, other, []) == 0
+pub proof fn arcs_of_joined(encoding: Encoding, first: [Id], second: [Id], other: [Id]) {
+  claim arcs(encoding, first + second, other)
+    == arcs(encoding, first, other) + arcs(encoding, second, other)
+  claim arcs(encoding, other, first + second)
+    == arcs(encoding, other, first) + arcs(encoding, other, second)
+  claim arcs(encoding, [], other) == 0 and arcs(encoding, other, []) == 0
 }
 
-pub proof fn arcs_of_parts(graph: Encoding, whole: [Id], first: [Id], second: [Id], other: [Id]) {
+pub proof fn arcs_of_parts(
+  encoding: Encoding,
+  whole: [Id],
+  first: [Id],
+  second: [Id],
+  other: [Id],
+) {
   require is_divided(whole, first, second)
-  claim arcs(graph, whole, other) == arcs(graph, first, other) + arcs(graph, second, other)
-  claim arcs(graph, other, whole) == arcs(graph, other, first) + arcs(graph, other, second)
+  claim arcs(encoding, whole, other) == arcs(encoding, first, other) + arcs(encoding, second, other)
+  claim arcs(encoding, other, whole) == arcs(encoding, other, first) + arcs(encoding, other, second)
 
-  sum_of_parts(whole, first, second, a => degree(graph, a, other))
-  arcs_have_no_order(graph, whole, other)
+  sum_of_parts(whole, first, second, a => degree(encoding, a, other))
+  arcs_have_no_order(encoding, whole, other)
 }
 
-pub proof fn arcs_have_no_order(graph: Encoding, left: [Id], right: [Id]) {
-  claim arcs(graph, left, right) == arcs(graph, right, left)
+pub proof fn arcs_have_no_order(encoding: Encoding, left: [Id], right: [Id]) {
+  claim arcs(encoding, left, right) == arcs(encoding, right, left)
 
   sum_by_rows_or_columns(
     left,
     right,
-    (a, b) => Int(graph.has_edge(a, b)),
-    a => degree(graph, a, right),
-    b => degree(graph, b, left),
+    (a, b) => Int(encoding.has_edge(a, b)),
+    a => degree(encoding, a, right),
+    b => degree(encoding, b, left),
   )
 }
 
-pub proof fn arcs_inside_are_even(graph: Encoding, nodes: [Id]) {
-  claim arcs(graph, nodes, nodes) % 2 == 0
+pub proof fn arcs_inside_are_even(encoding: Encoding, nodes: [Id]) {
+  claim arcs(encoding, nodes, nodes) % 2 == 0
 
   if nodes.last() is some(last) {
     rest = nodes[..nodes.size - 1]
-    arcs_inside_are_even(graph, rest)
-    arcs_of_joined(graph, rest, [last], nodes)
-    arcs_have_no_order(graph, rest, [last])
+    arcs_inside_are_even(encoding, rest)
+    arcs_of_joined(encoding, rest, [last], nodes)
+    arcs_have_no_order(encoding, rest, [last])
   }
 }
 
@@ -107,14 +115,14 @@ proof fn degree_of_toggled(before: Encoding, after: Encoding, a: Id, b: Id, node
   }
 }
 
-pub proof fn arcs_of_no_edges(graph: Encoding, left: [Id], right: [Id]) {
-  claim arcs(graph, left, right) >= 0
-  claim (arcs(graph, left, right) == 0) == every a in left {
-    every b in right { not graph.has_edge(a, b) }
+pub proof fn arcs_of_no_edges(encoding: Encoding, left: [Id], right: [Id]) {
+  claim arcs(encoding, left, right) >= 0
+  claim (arcs(encoding, left, right) == 0) == every a in left {
+    every b in right { not encoding.has_edge(a, b) }
   }
 }
 
-pub proof fn arcs_of_full(graph: Encoding, left: [Id], right: [Id], is_inside: Bool) {
+pub proof fn arcs_of_full(encoding: Encoding, left: [Id], right: [Id], is_inside: Bool) {
   require if is_inside {
     left == right
   } else {
@@ -123,65 +131,66 @@ pub proof fn arcs_of_full(graph: Encoding, left: [Id], right: [Id], is_inside: B
 
   require right.all_distinct(id => id)
   require every a in left {
-    every b in right { graph.has_edge(a, b) == (a != b) }
+    every b in right { encoding.has_edge(a, b) == (a != b) }
   }
 
-  claim arcs(graph, left, right) == left.size * (right.size - Int(is_inside))
+  claim arcs(encoding, left, right) == left.size * (right.size - Int(is_inside))
 
-  prove every a in left { degree(graph, a, right) == right.size - Int(is_inside) }
+  prove every a in left { degree(encoding, a, right) == right.size - Int(is_inside) }
 }
 
-pub proof fn arcs_as_sum(graph: Encoding, left: [Id], right: [Id]) {
-  claim arcs(graph, left, right) == cross_sum(left, right, (a, b) => Int(graph.has_edge(a, b)))
+pub proof fn arcs_as_sum(encoding: Encoding, left: [Id], right: [Id]) {
+  claim arcs(encoding, left, right)
+    == cross_sum(left, right, (a, b) => Int(encoding.has_edge(a, b)))
 }
 
 // Under a link, the exceptions are the pairs that have no edge. Elsewhere they're the edges.
 // The nodes are members of g and h, and the two lists are either the same or have none in common.
 pub proof fn exceptions_between(
-  graph: Encoding,
+  encoding: Encoding,
   g: Id,
   h: Id,
   left: [Id],
   right: [Id],
   is_inside: Bool,
 ) {
-  require graph.groups.are_members(left, g), graph.groups.are_members(right, h)
+  require encoding.groups.are_members(left, g), encoding.groups.are_members(right, h)
   require if is_inside {
     left == right
   } else {
     every a in left { not right.has(a) }
   }
 
-  claim cross_sum(left, right, (a, b) => Int(graph.exceptions.has(a, b)))
-    == if graph.links.has(g, h) {
-      left.size * (right.size - Int(is_inside)) - arcs(graph, left, right)
+  claim cross_sum(left, right, (a, b) => Int(encoding.exceptions.has(a, b)))
+    == if encoding.links.has(g, h) {
+      left.size * (right.size - Int(is_inside)) - arcs(encoding, left, right)
     } else {
-      arcs(graph, left, right)
+      arcs(encoding, left, right)
     }
 
-  if graph.links.has(g, h) {
+  if encoding.links.has(g, h) {
     prove every a in left {
-      right.sum(b => Int(graph.exceptions.has(a, b))) + degree(graph, a, right)
+      right.sum(b => Int(encoding.exceptions.has(a, b))) + degree(encoding, a, right)
         == right.size - Int(is_inside)
     } by {
       prove right.sum(b => Int(a != b)) == right.size - Int(is_inside)
       sum_of_both(
         right,
-        b => Int(graph.exceptions.has(a, b)),
-        b => Int(graph.has_edge(a, b)),
+        b => Int(encoding.exceptions.has(a, b)),
+        b => Int(encoding.has_edge(a, b)),
         b => Int(a != b),
       )
     }
 
     sum_of_both(
       left,
-      a => right.sum(b => Int(graph.exceptions.has(a, b))),
-      a => degree(graph, a, right),
+      a => right.sum(b => Int(encoding.exceptions.has(a, b))),
+      a => degree(encoding, a, right),
       _ => right.size - Int(is_inside),
     )
   } else {
     prove every a in left {
-      right.sum(b => Int(graph.exceptions.has(a, b))) == degree(graph, a, right)
+      right.sum(b => Int(encoding.exceptions.has(a, b))) == degree(encoding, a, right)
     }
   }
 }

@@ -307,18 +307,23 @@ pub fn Encoding.shrink_to_fit(edit self) {
   @exceptions.shrink_to_fit()
 }
 
-proof fn listing_has_edge_count(graph: Encoding, edges: [(Id, Id)]) {
+proof fn listing_has_edge_count(encoding: Encoding, edges: [(Id, Id)]) {
   require edges.all_distinct(edge => edge)
   require every x: Id {
-    every y: Id { edges.has((x, y)) == (x < y and graph.has_edge(x, y)) }
+    every y: Id { edges.has((x, y)) == (x < y and encoding.has_edge(x, y)) }
   }
 
-  claim edges.size == graph.true_edge_count()
+  claim edges.size == encoding.true_edge_count()
 
-  count = graph.node_count()
+  count = encoding.node_count()
   prove every edge in edges { edges.has((edge.0, edge.1)) }
   size_of_listing(count, edges)
-  pair_sum_same(count, (a, b) => Int(edges.has((a, b))), count, (a, b) => Int(graph.has_edge(a, b)))
+  pair_sum_same(
+    count,
+    (a, b) => Int(edges.has((a, b))),
+    count,
+    (a, b) => Int(encoding.has_edge(a, b)),
+  )
 }
 
 pub proof fn same_edges_keep_count(before: Encoding, after: Encoding) {

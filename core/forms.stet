@@ -147,7 +147,7 @@ spec fn Graph.has_merged(self, before: Graph, kept: Id, gone: Id) -> Bool {
 // Whether `kept` now has the size and the edge counts of both groups.
 spec fn Graph.has_added_up(self, before: Graph, kept: Id, gone: Id) -> Bool {
   kept != gone
-    and @tally.has_moved(before.tally, kept, gone, [])
+    and @tally.has_merged(before.tally, kept, gone, [])
     and @members(kept).size == before.members(kept).size + before.members(gone).size
     and @members(gone).size == 0
     and every g: Id { g == kept or g == gone or @members(g) == before.members(g) }

@@ -87,7 +87,7 @@ pub spec fn Graph.entry_count(self) -> Int { @encoding.links.size + @encoding.ex
 
 // Whether this has the same nodes and edges as `before`, and has split none of its groups. It has
 // no more entries, and fewer if any groups have merged. No isolated node has joined a group.
-pub spec fn Graph.is_regrouping_of(self, before: Graph) -> Bool {
+pub spec fn Graph.has_only_merged(self, before: Graph) -> Bool {
   @encoding.node_count() == before.encoding.node_count()
     and @encoding.has_same_edges(before.encoding)
     and @encoding.groups.splits_no_group_of(before.encoding.groups)
@@ -173,7 +173,7 @@ fn Graph.count_changes(edit self, group: Id, changes: Map<Id, Int>) {
 // Merges two groups if that lowers the number of entries, and returns whether it did.
 pub fn Graph.try_merge(edit self, g: Id, h: Id) -> ignorable Bool {
   proved require g != h
-  claim @is_regrouping_of(old self)
+  claim @has_only_merged(old self)
   claim if (old self).has_shortest_forms() {
     result == ((old self).true_saving(g, h) > 0)
       and @entry_count() == (old self).entry_count() - max((old self).true_saving(g, h), 0)
@@ -190,22 +190,22 @@ pub fn Graph.try_merge(edit self, g: Id, h: Id) -> ignorable Bool {
   }
 
   (kept, gone) = @heavier_first(g, h)
-  @merge(kept, gone)
+  @merge_at_any_cost(kept, gone)
   true
 }
 
 // The number of entries that merging two groups would save, or none unless it would save some. It
-// only reads the close partners of the group that has fewer, so a hub is cheap to compare with, and
-// so are two large groups with many stray edges.
+// scans the close partners of just one group, whichever is less work, so a hub is cheap to compare
+// with, and so are two large groups with many stray edges.
 pub fn Graph.merge_saving(self, g: Id, h: Id) -> Int? {
   proved require g != h
   claim if result is some(saving) { saving > 0 }
   claim if @has_shortest_forms() { (result else 0) == max(@true_saving(g, h), 0) }
 
-  (heavy, light) = if @close_work(g) >= @close_work(h) { (g, h) } else { (h, g) }
+  (scanned, unscanned) = if @close_work(g) < @close_work(h) { (g, h) } else { (h, g) }
   var saving = @entries(g, g) + @entries(g, h) + @entries(h, h) - @merged_inside(g, h).entries()
-  size = @encoding.groups.members[light].size
-  close = @close_partners(light, size)
+  size = @encoding.groups.members[scanned].size
+  close = @close_partners(scanned, size)
   spec var done: [Id] = []
   proof nothing_is_added_up(self, g, h)
   for at, other in close {
@@ -216,9 +216,9 @@ pub fn Graph.merge_saving(self, g: Id, h: Id) -> Int? {
     spec done = done + [other]
   }
 
-  // Where the light group has few edges or none, a list stays a list and a link costs at least one
-  // more entry, so the saving can only fall from here.
-  linked = @encoding.links.rows[heavy]
+  // Where the scanned group has few edges or none, a list stays a list and a link costs at least
+  // one more entry, so the saving can only fall from here.
+  linked = @encoding.links.rows[unscanned]
   for other in linked {
     invariant saving == @saving_so_far(g, h, done)
     invariant every id: Id {
@@ -226,13 +226,13 @@ pub fn Graph.merge_saving(self, g: Id, h: Id) -> Int? {
     }
 
     if saving <= 0 { break }
-    if @tally.get(light, other) >= fewest_close_edges(size) { continue }
+    if @tally.get(scanned, other) >= fewest_close_edges(size) { continue }
     if other != g and other != h { saving += @saving_toward(g, h, other) }
     proof one_more_is_added_up(self, g, h, done, other)
     spec done = done + [other]
   }
 
-  proof if @has_shortest_forms() { the_rest_save_nothing(self, g, h, heavy, light, done) }
+  proof if @has_shortest_forms() { the_rest_save_nothing(self, g, h, scanned, unscanned, done) }
 
   if saving > 0 { saving } else { none }
 }
@@ -248,15 +248,11 @@ fn Graph.saving_toward(self, g: Id, h: Id, other: Id) -> Int {
   @block(g, other).saving_with(@block(h, other))
 }
 
-// Moves `gone` into `kept`.
-pub fn Graph.merge(edit self, kept: Id, gone: Id) {
+// Moves `gone` into `kept`, to set up saved groups before there are any edges. Once there are some,
+// other modules can only merge by `try_merge`, which has to save an entry.
+pub fn Graph.merge_while_edgeless(edit self, kept: Id, gone: Id) {
   require kept != gone, kept < @encoding.node_count(), gone < @encoding.node_count()
-
-  // Every merge has to save an entry, except when saved groups are set up before there are any
-  // edges.
-  proved require not @has_shortest_forms()
-    or @true_saving(kept, gone) > 0
-    or @encoding.has_no_edges()
+  proved require @encoding.has_no_edges()
   claim @encoding.groups.has_joined(old @encoding.groups, kept, gone)
   claim every node, group in old @encoding.groups.group_of {
     @group_of(Id(node)) == if group == gone { kept } else { group }
@@ -269,11 +265,11 @@ pub fn Graph.merge(edit self, kept: Id, gone: Id) {
     @entry_count() == (old self).entry_count() - (old self).true_saving(kept, gone)
   }
 
-  @join(kept, gone)
+  @merge_at_any_cost(kept, gone)
 }
 
-// Moves `gone` into `kept`, whatever that costs, since a move may have saved more by its split.
-fn Graph.join(edit self, kept: Id, gone: Id) {
+// Moves `gone` into `kept`. That may add entries, since a move may have saved more by its split.
+fn Graph.merge_at_any_cost(edit self, kept: Id, gone: Id) {
   require kept != gone, kept < @encoding.node_count(), gone < @encoding.node_count()
   claim @encoding.groups.has_joined(old @encoding.groups, kept, gone)
   claim every node, group in old @encoding.groups.group_of {
@@ -336,7 +332,7 @@ fn Graph.link_as_merged(edit self, kept: Id, gone: Id) {
 
 // Frees the room that edges took before merges replaced them with links.
 pub fn Graph.shrink_to_fit(edit self) {
-  claim @is_regrouping_of(old self)
+  claim @has_only_merged(old self)
 
   @encoding.shrink_to_fit()
   @tally.shrink_to_fit()

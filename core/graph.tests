@@ -77,7 +77,7 @@ fn Both.worn(size: Size, edit rng: random.Rng) -> Both {
   var both = Both(size, 0)
   for node in both.model.nodes()[3..] {
     leader = Id(rng.below(3))
-    both.graph.merge(leader, node)
+    both.graph.merge_while_edgeless(leader, node)
     both.model = both.model.merged(leader, node)
   }
 
@@ -171,7 +171,7 @@ test "every graph of four nodes, however it's grouped, gains nodes as the model 
     for original in 0..4 {
       var both = Both(4, 0)
       for (kept, gone) in merges {
-        both.graph.merge(Id(kept), Id(gone))
+        both.graph.merge_while_edgeless(Id(kept), Id(gone))
         both.model = both.model.merged(Id(kept), Id(gone))
       }
 

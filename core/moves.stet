@@ -60,7 +60,7 @@ fn Graph.move(edit self, subgroup: Subgroup, to: Id?) {
   if to is some(destination) {
     proof saving_has_no_order(self, group, destination)
     (kept, gone) = @heavier_first(destination, group)
-    @join(kept, gone)
+    @merge_at_any_cost(kept, gone)
   }
 }
 

@@ -125,16 +125,16 @@ proof fn one_more_is_added_up(graph: Graph, g: Id, h: Id, done: [Id], next: Id) 
   )
 }
 
-// Where the light group is far, a merge saves nothing, and it only costs anything at a link.
-proof fn the_rest_save_nothing(graph: Graph, g: Id, h: Id, heavy: Id, light: Id, done: [Id]) {
-  require graph.has_shortest_forms(), is_same_pair(heavy, light, g, h), graph.has_pair(g, h)
+// Where the scanned group is far, a merge saves nothing, and it only costs anything at a link.
+proof fn the_rest_save_nothing(graph: Graph, g: Id, h: Id, scanned: Id, unscanned: Id, done: [Id]) {
+  require graph.has_shortest_forms(), is_same_pair(scanned, unscanned, g, h), graph.has_pair(g, h)
   require every other: Id {
-    done.has(other) or graph.is_far(light, other, graph.members(light).size)
+    done.has(other) or graph.is_far(scanned, other, graph.members(scanned).size)
   }
 
   claim graph.true_saving(g, h) <= graph.saving_so_far(g, h, done)
   claim if every other: Id {
-    done.has(other) or not graph.encoding.links.has(heavy, other)
+    done.has(other) or not graph.encoding.links.has(unscanned, other)
   } {
     graph.true_saving(g, h) == graph.saving_so_far(g, h, done)
   }
@@ -143,9 +143,11 @@ proof fn the_rest_save_nothing(graph: Graph, g: Id, h: Id, heavy: Id, light: Id,
   prove every other in all {
     done.has(other)
       or (graph.saving_outside(g, h, other) <= 0
-        and (graph.encoding.links.has(heavy, other) or graph.saving_outside(g, h, other) == 0))
+        and (graph.encoding.links.has(unscanned, other) or graph.saving_outside(g, h, other) == 0))
   } by {
-    if not done.has(other) { far_partner_saves_nothing(graph, g, h, heavy, light, other) }
+    if not done.has(other) {
+      far_partner_saves_nothing(graph, g, h, scanned, unscanned, other)
+    }
   }
 
   sum_le(
@@ -155,15 +157,22 @@ proof fn the_rest_save_nothing(graph: Graph, g: Id, h: Id, heavy: Id, light: Id,
   )
 }
 
-proof fn far_partner_saves_nothing(graph: Graph, g: Id, h: Id, heavy: Id, light: Id, other: Id) {
-  require graph.has_shortest_forms(), is_same_pair(heavy, light, g, h), graph.has_pair(g, h)
-  require graph.has_pair(other, other), graph.is_far(light, other, graph.members(light).size)
+proof fn far_partner_saves_nothing(
+  graph: Graph,
+  g: Id,
+  h: Id,
+  scanned: Id,
+  unscanned: Id,
+  other: Id,
+) {
+  require graph.has_shortest_forms(), is_same_pair(scanned, unscanned, g, h), graph.has_pair(g, h)
+  require graph.has_pair(other, other), graph.is_far(scanned, other, graph.members(scanned).size)
   claim graph.saving_outside(g, h, other) <= 0
-  claim graph.encoding.links.has(heavy, other) or graph.saving_outside(g, h, other) == 0
+  claim graph.encoding.links.has(unscanned, other) or graph.saving_outside(g, h, other) == 0
 
   if other != g and other != h {
-    prove graph.has_true_count(light, other) and graph.has_true_count(heavy, other)
-    arcs_of_no_edges(graph.encoding, graph.members(light), graph.members(other))
+    prove graph.has_true_count(scanned, other) and graph.has_true_count(unscanned, other)
+    arcs_of_no_edges(graph.encoding, graph.members(scanned), graph.members(other))
   }
 }
 
@@ -174,7 +183,7 @@ proof fn merge_needs_edges(graph: Graph, g: Id, h: Id) {
 
   if graph.members(g).first_where(node => graph.encoding.is_isolated(node)) is some(node) {
     isolated_node_has_no_pairs(graph, node)
-    the_rest_save_nothing(graph, g, h, h, g, [])
+    the_rest_save_nothing(graph, g, h, g, h, [])
     nothing_is_added_up(graph, g, h)
   }
 }

@@ -85,11 +85,11 @@ pub fn Tally.add(edit self, g: Id, h: Id, change: Int) {
 // Counts the edges of `gone` as edges of `kept`.
 pub fn Tally.merge(edit self, kept: Id, gone: Id) {
   require kept != gone
-  claim @has_moved(old self, kept, gone, [])
+  claim @has_merged(old self, kept, gone, [])
 
   others = @rows[gone].keys()
   for at, other in others {
-    invariant @has_moved(old self, kept, gone, others[at..])
+    invariant @has_merged(old self, kept, gone, others[at..])
 
     edges = @get(gone, other)
     @add(gone, other, -edges)
@@ -163,8 +163,8 @@ pub spec fn Tally.has_same_counts(self, other: Tally) -> Bool {
   }
 }
 
-// Whether the counts of `gone` have moved to `kept`, apart from those with the `pending` groups.
-pub spec fn Tally.has_moved(self, before: Tally, kept: Id, gone: Id, pending: [Id]) -> Bool {
+// Whether `kept` has taken over the counts of `gone`, apart from those with the `pending` groups.
+pub spec fn Tally.has_merged(self, before: Tally, kept: Id, gone: Id, pending: [Id]) -> Bool {
   (every g: Id {
     @count(gone, g) == if pending.has(g) { before.count(gone, g) } else { 0 }
   })

@@ -1,34 +1,34 @@
 // Finds merges by comparing each group with those that share a dense partner with it. No other
-// merge can save an entry, so this misses none if the limit is at least the number of groups.
+// merge can save an entry, so this misses none if `candidates` is at least the number of groups.
 
 import random { Rng }
 
 import ../core/graph { Graph }
 import ../core/pairs { Id }
 
-// Merges groups until none can save an entry with one of its `limit` candidates, or until it has
-// done the work of `limit` passes over the whole graph. It needs that bound because each merge may
-// lead to just one more, and a hub beside them is read again every time.
-pub fn merge_nearby(edit graph: Graph, limit: Size, edit rng: Rng) {
-  claim graph.is_regrouping_of(old graph)
+// Compares each group with up to `candidates` others, and merges until none of those saves an entry
+// or it has done the work of `candidates` passes over the whole graph. It needs that bound because
+// each merge may lead to just one more, and a hub beside them is read again every time.
+pub fn merge_nearby(edit graph: Graph, candidates: Size, edit rng: Rng) {
+  claim graph.has_only_merged(old graph)
 
   var partners = List.filled(graph.encoding.node_count(), List<Id>())
   var pending = graph.groups()
-  var budget = min(limit, pending.size) * work_of_pass(graph, pending)
+  var budget = min(candidates, pending.size) * work_of_pass(graph, pending)
   while not pending.is_empty() and budget > 0 {
     budget -= work_of_pass(graph, pending)
     for group in pending { partners[group] = graph.dense_partners(group) }
     var merged = List<Id>()
     for group in pending {
       if not graph.has_group(group) { continue }
-      others = candidates(graph, partners, group, partners[group], limit, edit rng)
+      others = groups_sharing(graph, partners, group, partners[group], candidates, edit rng)
       if best_match(graph, group, others) is some(best) and graph.try_merge(group, best) {
         merged.push(group)
       }
     }
 
     for group in successors(graph, merged) {
-      keep_growing(edit graph, partners, group, limit, edit rng)
+      keep_growing(edit graph, partners, group, candidates, edit rng)
     }
 
     pending = affected_groups(graph, merged)
@@ -41,15 +41,22 @@ fn work_of_pass(graph: Graph, groups: [Id]) -> Int {
 }
 
 // Many groups may each save an entry by joining this one, and none by joining each other. Taking
-// one of them in each pass would be too slow, so this offers it twice as many candidates each time,
-// for as long as it takes one in every `limit`.
-fn keep_growing(edit graph: Graph, partners: [List<Id>], group: Id, limit: Size, edit rng: Rng) {
-  claim graph.is_regrouping_of(old graph)
+// one of them in each pass would be too slow, so this offers it twice as many groups each time,
+// for as long as it takes one in every `candidates`.
+fn keep_growing(
+  edit graph: Graph,
+  partners: [List<Id>],
+  group: Id,
+  candidates: Size,
+  edit rng: Rng,
+) {
+  claim graph.has_only_merged(old graph)
 
   var wanted = 1
   while wanted < partners.size {
+    offered = wanted * candidates
     var others =
-      candidates(graph, partners, group, partners[group], wanted * limit, edit rng).into_list()
+      groups_sharing(graph, partners, group, partners[group], offered, edit rng).into_list()
 
     // A regular order could tip one of the group's pairs into its other form at every merge.
     rng.shuffle(edit others)
@@ -59,19 +66,19 @@ fn keep_growing(edit graph: Graph, partners: [List<Id>], group: Id, limit: Size,
       if g != h and graph.try_merge(g, h) { taken += 1 }
     }
 
-    if taken < wanted or wanted * limit >= partners.size { return }
+    if taken < wanted or offered >= partners.size { return }
     wanted *= 2
   }
 }
 
-// Returns up to `limit` groups other than this one that have one of the `wanted` partners. Rare
+// Returns up to `most` groups other than this one that have one of the `wanted` partners. Rare
 // partners come first, since sharing a hub says little.
-pub fn candidates(
+pub fn groups_sharing(
   graph: Graph,
   partners: [List<Id>],
   group: Id,
   wanted: [Id],
-  limit: Size,
+  most: Size,
   edit rng: Rng,
 ) -> Set<Id> {
   claim not result.has(group)
@@ -83,8 +90,8 @@ pub fn candidates(
 
     // A random start keeps all of a hub's partners from being offered the same few candidates.
     start = rng.below(sharers.size)
-    for step in 0..min(sharers.size, limit + 1) {
-      if found.size == limit { return found }
+    for step in 0..min(sharers.size, most + 1) {
+      if found.size == most { return found }
 
       // The list may name a group that has since been merged into another.
       other = graph.successor(sharers[(start + step) % sharers.size])

@@ -7,7 +7,7 @@ import random { Rng }
 import ../core/graph { Departure, Graph }
 import ../core/pairs { Id }
 import ../core/subgroup { Subgroup }
-import ./nearby { candidates }
+import ./nearby { groups_sharing }
 import ./roles { role_changes }
 import ./sketches { SketchIndex }
 import ./twins { twins_within }
@@ -26,7 +26,7 @@ const worthwhile_share = 0.01
 // One look at some groups. It has every group's dense partners from when it began, and in each of
 // the first `rounds` passes, their sketches.
 type Pass {
-  limit: Size,
+  candidates: Size,
   partners: List<List<Id>>,
   sketches: SketchIndex?,
   moves: List<Move> = [],
@@ -37,22 +37,22 @@ type Pass {
   work: Int = 0,
 }
 
-// Makes moves that save entries, and returns them in order. If the limit on each one's destinations
-// is at least the number of nodes, it goes on until none is left.
-pub fn make_moves(edit graph: Graph, rounds: Size, limit: Size, edit rng: Rng) -> List<Move> {
+// Makes moves that save entries, and returns them in order. Each is the best among about
+// `candidates` destinations. If that's at least the number of nodes, it goes on until none is left.
+pub fn make_moves(edit graph: Graph, rounds: Size, candidates: Size, edit rng: Rng) -> List<Move> {
   // Each pass but the last saves an entry.
-  passes = if is_thorough(graph, limit) { entries(graph) } else { rounds + limit }
+  passes = if is_thorough(graph, candidates) { entries(graph) } else { rounds + candidates }
   var moves = List<Move>(), pending = graph.groups()
   for round in 0..passes {
     before = entries(graph)
     sketches = if round < rounds { some(SketchIndex.of(graph, rng.next())) } else { none }
-    var pass = Pass.of(graph, limit, sketches)
+    var pass = Pass.of(graph, candidates, sketches)
     pass.visit(edit graph, pending, edit rng)
     if pass.moves.is_empty() { break }
     moves.append(pass.moves)
 
     is_worthwhile = F64(before - entries(graph)) >= worthwhile_share * F64(before)
-    pending = if is_worthwhile or is_thorough(graph, limit) {
+    pending = if is_worthwhile or is_thorough(graph, candidates) {
       graph.groups()
     } else {
       pass.changed.keys()
@@ -64,11 +64,11 @@ pub fn make_moves(edit graph: Graph, rounds: Size, limit: Size, edit rng: Rng) -
 
 fn entries(graph: Graph) -> Int { graph.encoding.links.size + graph.encoding.exceptions.size }
 
-fn is_thorough(graph: Graph, limit: Size) -> Bool { limit >= graph.encoding.node_count() }
+fn is_thorough(graph: Graph, candidates: Size) -> Bool { candidates >= graph.encoding.node_count() }
 
-fn Pass.of(graph: Graph, limit: Size, take sketches: SketchIndex?) -> Pass {
+fn Pass.of(graph: Graph, candidates: Size, take sketches: SketchIndex?) -> Pass {
   partners = List.filled_by(graph.encoding.node_count(), group => graph.dense_partners(Id(group)))
-  Pass { limit, partners, sketches }
+  Pass { candidates, partners, sketches }
 }
 
 fn Pass.visit(edit self, edit graph: Graph, take groups: List<Id>, edit rng: Rng) {
@@ -97,7 +97,7 @@ fn Pass.move_members(edit self, edit graph: Graph, group: Id, edit rng: Rng) {
 
   // The worst misfits go first, so that it's they who are named, and not those that they leave.
   sets.sort_by_int(twins => -graph.encoding.exceptions.rows[twins[0]].size)
-  budget = work_allowed(graph, group, @limit).map(allowed => @work + allowed)
+  budget = work_allowed(graph, group, @candidates).map(allowed => @work + allowed)
   for twins in sets {
     if @has_spent(budget) { return }
     if twins.size > 1 and @try_moving(edit graph, twins, edit rng) { continue }
@@ -110,11 +110,11 @@ fn Pass.move_members(edit self, edit graph: Graph, group: Id, edit rng: Rng) {
 }
 
 // Returns none if there's no bound.
-fn work_allowed(graph: Graph, group: Id, limit: Size) -> Int? {
-  if is_thorough(graph, limit) { return none }
+fn work_allowed(graph: Graph, group: Id, candidates: Size) -> Int? {
+  if is_thorough(graph, candidates) { return none }
   encoding = graph.encoding
   own = encoding.groups.members[group].sum(node => 1 + encoding.exceptions.rows[node].size)
-  effort * (limit + 1) * (own + encoding.links.rows[group].size)
+  effort * (candidates + 1) * (own + encoding.links.rows[group].size)
 }
 
 fn Pass.has_spent(self, budget: Int?) -> Bool { budget is some(most) and @work >= most }
@@ -168,12 +168,13 @@ fn Pass.try_moving_to(
   true
 }
 
-// Returns up to `limit` groups that would share a dense partner with the nodes once they had left,
-// and the one that's most like them by its sketch, which helps where all their partners are hubs.
+// Returns up to `candidates` groups that would share a dense partner with the nodes once they had
+// left, and the one that's most like them by its sketch, which helps if all their partners are
+// hubs.
 fn Pass.destinations(self, graph: Graph, subgroup: Subgroup, edit rng: Rng) -> Set<Id> {
   group = subgroup.group
   dense = subgroup.dense_partners(graph.encoding)
-  var found = candidates(graph, @partners, group, dense, @limit, edit rng)
+  var found = groups_sharing(graph, @partners, group, dense, @candidates, edit rng)
 
   // `partners` doesn't cover the two groups that a split would make.
   var others = List<Id>()
@@ -183,7 +184,7 @@ fn Pass.destinations(self, graph: Graph, subgroup: Subgroup, edit rng: Rng) -> S
   }
 
   for other in others {
-    if found.size < @limit { found.add(other) }
+    if found.size < @candidates { found.add(other) }
   }
 
   if @sketches?.most_like(dense, group) is some(other) { found.add(graph.successor(other)) }

@@ -28,7 +28,7 @@ type Sketch { group: Id, partner_count: Int, minima: [u32; hash_count] }
 // Each round asks for less similarity than the last, so that a group's best matches come first.
 // If there's any round, lone nodes end up in no more entries than grouping their twins would take.
 pub fn merge_by_sketches(edit graph: Graph, rounds: Size, edit rng: Rng) {
-  claim graph.is_regrouping_of(old graph)
+  claim graph.has_only_merged(old graph)
 
   if rounds == 0 { return }
   var twins = Twins.of(graph)
@@ -41,7 +41,7 @@ pub fn merge_by_sketches(edit graph: Graph, rounds: Size, edit rng: Rng) {
 
 // Makes the merges that save an entry for at least this share of both groups' dense partners.
 fn merge_round(edit graph: Graph, edit twins: Twins, threshold: F64, salt: u64) {
-  claim graph.is_regrouping_of(old graph)
+  claim graph.has_only_merged(old graph)
 
   groups = twins.without_followers(graph.groups())
   var sketches = groups.filter_map(group => Sketch.of(graph, twins, group, salt))

@@ -95,7 +95,7 @@ pub fn Twins.merge_saving(self, graph: Graph, g: Id, h: Id) -> Int? {
 
 // Groups the twins that these two stand for, and then merges them if that saves an entry.
 pub fn Twins.try_merge(edit self, edit graph: Graph, g: Id, h: Id) {
-  claim graph.is_regrouping_of(old graph)
+  claim graph.has_only_merged(old graph)
 
   @merge_set(edit graph, g)
   @merge_set(edit graph, h)
@@ -104,7 +104,7 @@ pub fn Twins.try_merge(edit self, edit graph: Graph, g: Id, h: Id) {
 
 // Groups each set that's still waiting, unless that saves nothing.
 pub fn Twins.merge_all(edit self, edit graph: Graph) {
-  claim graph.is_regrouping_of(old graph)
+  claim graph.has_only_merged(old graph)
 
   for leader in @followers_of.keys() { @merge_set(edit graph, leader) }
 }
@@ -112,7 +112,7 @@ pub fn Twins.merge_all(edit self, edit graph: Graph) {
 // Twins save an entry at every step, or else at none. If it's none, no merge with another group
 // saves one either, so `try_merge` never takes a leader away from its followers.
 fn Twins.merge_set(edit self, edit graph: Graph, leader: Id) {
-  claim graph.is_regrouping_of(old graph)
+  claim graph.has_only_merged(old graph)
 
   for follower in @followers_of.swap_remove(leader) else [] {
     @followers.swap_remove(follower)
@@ -121,7 +121,7 @@ fn Twins.merge_set(edit self, edit graph: Graph, leader: Id) {
 }
 
 fn try_merge_groups_of(edit graph: Graph, a: Id, b: Id) {
-  claim graph.is_regrouping_of(old graph)
+  claim graph.has_only_merged(old graph)
 
   (g, h) = (graph.successor(a), graph.successor(b))
   if g != h { graph.try_merge(g, h) }
