@@ -1,7 +1,7 @@
 // A summarized graph of numbered nodes. It keeps each pair of groups in its shorter form, and
 // merges groups or moves nodes only if that saves entries.
 
-part forms, moves, newcomers, savings, splits, totals
+part forms, moves, newcomers, partners, savings, splits, totals
 
 import ./cost { Block }
 import ./counting {
@@ -64,23 +64,6 @@ pub fn Graph.has_group(self, group: Id) -> Bool { @successor(group) == group }
 
 pub fn Graph.groups(self) -> List<Id> {
   List.filled_by(@encoding.node_count(), at => Id(at)).filter(id => @has_group(id))
-}
-
-// The groups that this one has any edge to, which may include itself.
-pub fn Graph.partners(self, group: Id) -> List<Id> { @tally.rows[group].keys() }
-
-pub fn Graph.partner_count(self, group: Id) -> Size { @tally.rows[group].size }
-
-// Each of a group's partners, with the number of edges that the two have.
-pub fn Graph.edge_counts(self, group: Id) -> List<(Id, Int)> {
-  @tally.rows[group].map((other, edges) => (other, edges))
-}
-
-pub fn Graph.dense_partners(self, group: Id) -> List<Id> {
-  @tally.rows[group].filter_map((other, edges) => {
-    block = Block { edges, possible: @encoding.groups.possible_edges(group, other) }
-    if block.is_dense() { some(other) } else { none }
-  })
 }
 
 pub spec fn Graph.entry_count(self) -> Int { @encoding.links.size + @encoding.exceptions.size }
@@ -204,8 +187,7 @@ pub fn Graph.merge_saving(self, g: Id, h: Id) -> Int? {
 
   (scanned, unscanned) = if @close_work(g) < @close_work(h) { (g, h) } else { (h, g) }
   var saving = @entries(g, g) + @entries(g, h) + @entries(h, h) - @merged_inside(g, h).entries()
-  size = @encoding.groups.members[scanned].size
-  close = @close_partners(scanned, size)
+  close = @close_partners(scanned)
   spec var done: [Id] = []
   proof nothing_is_added_up(self, g, h)
   for at, other in close {
@@ -226,7 +208,7 @@ pub fn Graph.merge_saving(self, g: Id, h: Id) -> Int? {
     }
 
     if saving <= 0 { break }
-    if @tally.get(scanned, other) >= fewest_close_edges(size) { continue }
+    if @is_close(scanned, other) { continue }
     if other != g and other != h { saving += @saving_toward(g, h, other) }
     proof one_more_is_added_up(self, g, h, done, other)
     spec done = done + [other]
@@ -235,11 +217,6 @@ pub fn Graph.merge_saving(self, g: Id, h: Id) -> Int? {
   proof if @has_shortest_forms() { the_rest_save_nothing(self, g, h, scanned, unscanned, done) }
 
   if saving > 0 { saving } else { none }
-}
-
-// The number of partners that have to be read to find a group's close ones.
-fn Graph.close_work(self, group: Id) -> Size {
-  @tally.partners_read(group, fewest_close_edges(@encoding.groups.members[group].size))
 }
 
 fn Graph.saving_toward(self, g: Id, h: Id, other: Id) -> Int {

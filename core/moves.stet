@@ -172,7 +172,7 @@ fn Graph.split_saving(self, subgroup: Subgroup) -> Int {
   claim if @has_shortest_forms() { result == @true_split_saving(subgroup) }
 
   // Where the nodes have no edges, their leaving only matters if the rest could use a link.
-  close = @close_partners(subgroup.group, subgroup.rest_size)
+  close = @close_partners_at_size(subgroup.group, subgroup.rest_size)
   others = subgroup.edges.keys() + close.filter(other => not subgroup.edges.has(other))
   var saving = @splitting_within(subgroup)
   for at, other in others {
@@ -204,23 +204,6 @@ fn Graph.splitting_toward(self, subgroup: Subgroup, other: Id) -> Int {
   leaving = subgroup.block(@encoding, other)
   -leaving.saving_with(@block(subgroup.group, other).without(leaving))
 }
-
-// The partners that have enough edges with a group to be dense, if it had only `size` members.
-// It takes time in proportion to the group's links, and its exceptions divided by `size`.
-pub fn Graph.close_partners(self, group: Id, size: Int) -> List<Id> {
-  claim result.all_distinct(other => other)
-  claim every other: Id {
-    result.has(other) == (@tally.count(group, other) >= fewest_close_edges(size))
-  }
-
-  claim if size >= 0 {
-    every other: Id { result.has(other) or @is_far(group, other, size) }
-  }
-
-  @tally.partners_with(group, fewest_close_edges(size))
-}
-
-fn fewest_close_edges(size: Int) -> Int { max(size.ceil_div(2), 1) }
 
 // Makes the nodes a group of their own, unless they already are one, and returns its id.
 fn Graph.set_apart(edit self, subgroup: Subgroup) -> Id {
@@ -300,8 +283,7 @@ fn Graph.choose_forms(edit self, group: Id) {
     }
   }
 
-  size = @encoding.groups.members[group].size
-  others = @close_partners(group, size) + @encoding.links.rows[group].keys()
+  others = @close_partners(group) + @encoding.links.rows[group].keys()
   proof if @has_true_counts() { far_partners_are_listed(self, group) }
   for at, other in others {
     invariant every g: Id {

@@ -99,11 +99,6 @@ spec fn Graph.join_with(self, subgroup: Subgroup, other: Id, edges: Int, room: I
     - shorter_form(own_edges + edges, own_room + room)
 }
 
-// Whether a pair has too few edges for a link, so long as the group keeps `size` members.
-spec fn Graph.is_far(self, group: Id, other: Id, size: Int) -> Bool {
-  @tally.count(group, other) == 0 or 2 * @tally.count(group, other) < size
-}
-
 proof fn far_partners_are_listed(graph: Graph, group: Id) {
   require graph.has_true_tally()
 

@@ -180,7 +180,7 @@ fn Pass.destinations(self, graph: Graph, subgroup: Subgroup, edit rng: Rng) -> S
   var others = List<Id>()
   if subgroup.inside.is_dense() { others.extend(dense) }
   if dense.has(group) {
-    others.append(graph.close_partners(group, subgroup.rest_size))
+    others.append(graph.close_partners_at_size(group, subgroup.rest_size))
   }
 
   for other in others {

@@ -80,8 +80,7 @@ pub fn Twins.merge_saving(self, graph: Graph, g: Id, h: Id) -> Int? {
   var shares_twins = false
 
   // Toward any other group, both have a list that stays a list.
-  close =
-    [g, h].flat_map(group => graph.close_partners(group, graph.encoding.groups.members[group].size))
+  close = [g, h].flat_map(group => graph.close_partners(group))
   for other in Set.of(@without_followers(close)) {
     if other == g or other == h { continue }
     saved = @block(graph, g, other).saving_with(@block(graph, h, other))
