@@ -64,30 +64,6 @@ fn Graph.move(edit self, subgroup: Subgroup, to: Id?) {
   }
 }
 
-// Leaves a node alone in a group, with no edges.
-pub fn Graph.isolate(edit self, node: Id) {
-  claim @encoding.node_count() == (old @encoding).node_count()
-  claim @encoding.has_edges_without(old @encoding, node)
-  claim @encoding.groups.has_moved(old @encoding.groups, [node], none)
-  claim if (old self).has_shortest_forms() { @has_shortest_forms() }
-
-  subgroup = Subgroup.of(@encoding, Set.of([node])) else panic("one node is in one group")
-  @move(subgroup, none)
-  @remove_edges(node)
-}
-
-fn Graph.remove_edges(edit self, node: Id) {
-  proved require @encoding.groups.is_alone(node)
-  claim identical(@encoding.groups, old @encoding.groups)
-    and @encoding.has_edges_without(old @encoding, node)
-  claim if (old self).has_shortest_forms() { @has_shortest_forms() }
-
-  group = @group_of(node)
-  @edge_count -= @tally.remove_all(group)
-  @encoding.remove_edges(node)
-  proof if (old self).has_true_counts() { removal_keeps_counts(old self, self, node, group) }
-}
-
 // The number of entries that a move would save, or none unless it would save some. It takes time in
 // proportion to the moving nodes' partners, so a hub is cheap to try as a destination.
 pub fn Graph.move_saving(self, departure: Departure, to: Id?) -> Int? {
