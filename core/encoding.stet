@@ -6,7 +6,7 @@
 
 import ./pairs { Id, Pairs, is_same_pair }
 import ./partition { Partition }
-import ./sums { pair_sum, pair_sum_same, size_of_listing }
+import ./proofs/sums { pair_sum, pair_sum_same, size_of_listing }
 
 // An exception is a missing edge if its nodes' groups are linked, and otherwise a listed edge.
 pub type Encoding {

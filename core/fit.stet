@@ -2,7 +2,7 @@
 
 import ./encoding { Encoding }
 import ./pairs { Id }
-import ./sums { ids, sum_of_subset }
+import ./proofs/sums { ids, sum_of_subset }
 
 // Returns the nodes that aren't alone and are in some exception, the worst first and then by id.
 pub fn ranked_misfits(encoding: Encoding) -> List<Id> {

@@ -1,21 +1,22 @@
 // A summarized graph of numbered nodes. It keeps each pair of groups in its shorter form, and
 // merges groups or moves nodes only if that saves entries.
 
-part forms, merges, moves, newcomers, nodes, partners, savings, splits, totals
+part merges, moves, nodes, partners
+part proofs/edges, proofs/forms, proofs/merges, proofs/moves, proofs/nodes, proofs/totals
 
 import ./cost { Block }
-import ./counting {
+import ./encoding { Encoding, same_edges_keep_count }
+import ./pairs { Id, is_same_pair, size_is_count }
+import ./proofs/counting {
   arcs, arcs_of_same_edges, arcs_of_no_edges, arcs_of_full, arcs_of_joined, arcs_of_toggled,
   arcs_as_sum, arcs_have_no_order, arcs_of_parts, arcs_of_twin, exceptions_between, is_toggled,
 }
-import ./encoding { Encoding, same_edges_keep_count }
-import ./grouping { pair_sum_by_groups }
-import ./pairs { Id, is_same_pair, size_is_count }
-import ./subgroup { Subgroup }
-import ./sums {
+import ./proofs/grouping { pair_sum_by_groups }
+import ./proofs/sums {
   cross_sum, ids, is_divided, sum_of_both, pair_sum, pair_sum_changed, pair_sum_le,
   pair_sum_of_both, pair_sum_of_one, pair_sum_of_two, pair_sum_same, sum_of_most,
 }
+import ./subgroup { Subgroup }
 import ./tally { Tally }
 
 pub type Graph { pub readonly encoding: Encoding, tally: Tally, pub readonly edge_count: Int }

@@ -1,6 +1,6 @@
 // A set of unordered pairs of ids, which can list the partners of any id.
 
-import ./sums { pair_sum, pair_sum_changed, pair_sum_same, size_of_listing }
+import ./proofs/sums { pair_sum, pair_sum_changed, pair_sum_same, size_of_listing }
 
 // Nodes and groups are numbered from 0. A Map holds fewer than 2^32 keys, so every node fits.
 pub type Id = u32

@@ -1,11 +1,11 @@
 // Counts the edges of some members of one group, as if they were a group of their own.
 
 import ./cost { Block }
-import ./counting { arcs, arcs_inside_are_even, arcs_of_parts, exceptions_between }
 import ./encoding { Encoding }
 import ./pairs { Id }
 import ./partition { Partition }
-import ./sums { count_of_shared, cross_sum, is_divided, sum_of_parts }
+import ./proofs/counting { arcs, arcs_inside_are_even, arcs_of_parts, exceptions_between }
+import ./proofs/sums { count_of_shared, cross_sum, is_divided, sum_of_parts }
 
 // The group's other members are called the rest.
 pub data Subgroup {

@@ -1,8 +1,8 @@
 // Proves that a sum over pairs of nodes can be added up one pair of groups at a time. Nothing here
 // is compiled.
 
-import ./pairs { Id }
-import ./partition { Partition }
+import ../pairs { Id }
+import ../partition { Partition }
 import ./sums { cross_sum, ids, pair_sum, pair_sum_doubled, sum_of_subset }
 
 // `of_groups` has to be the sum of `of_nodes` between two groups, or inside one.

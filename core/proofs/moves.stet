@@ -1,5 +1,5 @@
-// Defines what a move would save, and proves that it does save that, and that a split or a removal
-// keeps the counts true. Nothing here is compiled.
+// Defines what a move would save. Proves that its price leaves nothing out, that its split keeps
+// the counts true and the forms short, and that it does save that much. Nothing here is compiled.
 
 part of graph
 
@@ -97,15 +97,6 @@ spec fn Graph.join_with(self, subgroup: Subgroup, other: Id, edges: Int, room: I
   shorter_form(own_edges, own_room)
     + shorter_form(edges, room)
     - shorter_form(own_edges + edges, own_room + room)
-}
-
-proof fn far_partners_are_listed(graph: Graph, group: Id) {
-  require graph.has_true_tally()
-
-  spec size = graph.members(group).size
-  claim every other: Id {
-    not graph.is_far(group, other, size) or not graph.should_link(group, other)
-  }
 }
 
 proof fn leaving_the_rest_saves_nothing(graph: Graph, subgroup: Subgroup, done: [Id]) {
@@ -292,10 +283,6 @@ proof fn split_keeps_forms(before: Graph, after: Graph, subgroup: Subgroup, fres
   }
 }
 
-proof fn links_have_no_order(graph: Graph, g: Id, h: Id) {
-  claim graph.should_link(g, h) == graph.should_link(h, g)
-}
-
 spec fn Graph.has_chosen_forms(self, group: Id) -> Bool {
   every other: Id {
     @encoding.links.has(group, other) == @should_link(group, other)
@@ -375,54 +362,4 @@ proof fn rooms_after_split(before: Graph, after: Graph, subgroup: Subgroup, fres
   claim every x: Id {
     x == fresh or x == g or before.room(g, x) == after.room(g, x) + after.room(fresh, x)
   }
-}
-
-proof fn removal_keeps_counts(before: Graph, after: Graph, node: Id, group: Id) {
-  require before.has_true_counts(),
-    before.encoding.groups.is_in(node, group),
-    before.encoding.groups.is_alone(node)
-  require identical(after.encoding.groups, before.encoding.groups),
-    after.encoding.has_edges_without(before.encoding, node)
-  require after.edge_count
-    == before.edge_count
-      - before.tally.partners(group).sum(other => before.tally.count(group, other))
-  require every g: Id {
-    every h: Id {
-      after.tally.count(g, h) == if g == group or h == group { 0 } else { before.tally.count(g, h) }
-    }
-  }
-
-  claim after.has_true_counts()
-
-  prove every g: Id {
-    every h: Id { after.has_true_count(g, h) }
-  } by {
-    if g == group or h == group {
-      arcs_of_no_edges(after.encoding, after.members(g), after.members(h))
-    } else {
-      arcs_of_same_edges(before.encoding, after.encoding, after.members(g), after.members(h))
-    }
-  }
-
-  // Both totals are sums of the tally, which has lost just the group's row.
-  count = before.encoding.node_count()
-  edges_by_groups(before)
-  edges_by_groups(after)
-  pair_sum_of_both(
-    count,
-    (g, h) => after.tally.count(g, h),
-    (g, h) => before.tally.count(g, h) - after.tally.count(g, h),
-    (g, h) => before.tally.count(g, h),
-  )
-  pair_sum_of_one(count, group, (g, h) => before.tally.count(g, h) - after.tally.count(g, h))
-  sum_same(
-    ids(count),
-    other => before.tally.count(group, other) - after.tally.count(group, other),
-    other => before.tally.count(group, other),
-  )
-  prove every other: Id { other < count or before.tally.count(group, other) == 0 } by {
-    arcs_of_no_edges(before.encoding, before.members(group), before.members(other))
-  }
-
-  sum_of_most(count, before.tally.partners(group), other => before.tally.count(group, other))
 }

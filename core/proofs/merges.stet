@@ -1,4 +1,5 @@
-// Defines what a merge would save, and proves that it does save that. Nothing here is compiled.
+// Defines what a merge would save. Proves that a merge keeps the counts true, that it does save
+// that much and that its price leaves nothing out. Nothing here is compiled.
 
 part of graph
 
@@ -31,6 +32,85 @@ proof fn saving_has_no_order(graph: Graph, g: Id, h: Id) {
     other => graph.saving_outside(g, h, other),
     other => graph.saving_outside(h, g, other),
   )
+}
+
+spec fn Graph.has_merged(self, before: Graph, kept: Id, gone: Id) -> Bool {
+  @has_added_up(before, kept, gone)
+    and @members(kept) == before.members(kept) + before.members(gone)
+}
+
+// Whether `kept` now has the size and the edge counts of both groups.
+spec fn Graph.has_added_up(self, before: Graph, kept: Id, gone: Id) -> Bool {
+  kept != gone
+    and @tally.has_merged(before.tally, kept, gone, [])
+    and @members(kept).size == before.members(kept).size + before.members(gone).size
+    and @members(gone).size == 0
+    and every g: Id { g == kept or g == gone or @members(g) == before.members(g) }
+}
+
+proof fn merge_keeps_counts(before: Graph, after: Graph, kept: Id, gone: Id) {
+  require before.has_true_counts(), after.encoding.has_same_edges(before.encoding)
+  require after.has_merged(before, kept, gone), after.edge_count == before.edge_count
+  require after.encoding.node_count() == before.encoding.node_count()
+  claim after.has_true_counts()
+
+  same_edges_keep_count(before.encoding, after.encoding)
+  prove every g: Id {
+    every h: Id { after.has_true_count(g, h) }
+  } by {
+    merge_keeps_count(before, after, kept, gone, g, h)
+  }
+}
+
+proof fn merge_keeps_count(before: Graph, after: Graph, kept: Id, gone: Id, g: Id, h: Id) {
+  require before.has_true_counts(), after.encoding.has_same_edges(before.encoding)
+  require after.has_merged(before, kept, gone)
+  claim after.has_true_count(g, h)
+
+  prove every x in [g, kept, gone] {
+    every y in [h, kept, gone] { before.has_true_count(x, y) }
+  }
+
+  (first, second) = (before.members(kept), before.members(gone))
+  arcs_of_same_edges(before.encoding, after.encoding, after.members(g), after.members(h))
+  arcs_of_joined(before.encoding, first, second, after.members(g))
+  arcs_of_joined(before.encoding, first, second, after.members(h))
+  arcs_of_joined(before.encoding, first, second, first)
+  arcs_of_joined(before.encoding, first, second, second)
+}
+
+// Whether `kept` should be linked to `other`, once `gone` has joined it.
+spec fn Graph.should_link_merged(self, kept: Id, gone: Id, other: Id) -> Bool {
+  if other == kept {
+    is_link_shorter(
+      @tally.count_inside(kept, gone),
+      @room(kept, kept) + @room(kept, gone) + @room(gone, gone),
+    )
+  } else {
+    is_link_shorter(
+      @tally.count(kept, other) + @tally.count(gone, other),
+      @room(kept, other) + @room(gone, other),
+    )
+  }
+}
+
+proof fn links_after_merge(before: Graph, after: Graph, kept: Id, gone: Id) {
+  require after.has_merged(before, kept, gone)
+  claim every g: Id { not after.should_link(gone, g) }
+  claim every g: Id {
+    g == gone or after.should_link(kept, g) == before.should_link_merged(kept, gone, g)
+  }
+
+  claim every g: Id {
+    every h: Id { after.should_link(g, h) == after.should_link(h, g) }
+  }
+
+  pairs_of_sum(before.members(kept).size, before.members(gone).size)
+}
+
+proof fn pairs_of_sum(m: Int, n: Int) {
+  require m >= 0, n >= 0
+  claim (m + n) * (m + n - 1) / 2 == m * (m - 1) / 2 + m * n + n * (n - 1) / 2
 }
 
 // What a merge saves on one pair of groups.

@@ -1,8 +1,8 @@
 // Defines the number of edges between two lists of nodes, and proves how it changes. Nothing here
 // is compiled.
 
-import ./encoding { Encoding }
-import ./pairs { Id, is_same_pair }
+import ../encoding { Encoding }
+import ../pairs { Id, is_same_pair }
 import ./sums { cross_sum, is_divided, sum_of_both, sum_of_parts }
 
 // The number of ways to follow an edge from `left` to `right`. An edge inside one list counts

@@ -43,6 +43,48 @@ proof fn total_follows_tally(before: Graph, after: Graph, g: Id, h: Id, change: 
   )
 }
 
+proof fn total_follows_row(before: Graph, after: Graph, group: Id, changes: Map<Id, Int>) {
+  spec count = after.encoding.node_count()
+
+  require before.has_true_counts(), after.has_true_tally()
+  require group < before.encoding.node_count() <= count
+  require after.has_counted_row(before, group, changes, changes.keys())
+
+  claim after.has_true_counts()
+
+  edges_by_groups(before)
+  edges_by_groups(after)  // Both totals are sums of the tally, in which just one row has changed.
+  prove every g: Id {
+    every h: Id {
+      (before.has_pair(g, h) or before.tally.count(g, h) == 0)
+        and (after.has_pair(g, h) or after.tally.count(g, h) == 0)
+    }
+  } by {
+    arcs_of_no_edges(before.encoding, before.members(g), before.members(h))
+    arcs_of_no_edges(after.encoding, after.members(g), after.members(h))
+  }
+
+  pair_sum_same(
+    before.encoding.node_count(),
+    (g, h) => before.tally.count(g, h),
+    count,
+    (g, h) => before.tally.count(g, h),
+  )
+  pair_sum_of_both(
+    count,
+    (g, h) => before.tally.count(g, h),
+    (g, h) => after.tally.count(g, h) - before.tally.count(g, h),
+    (g, h) => after.tally.count(g, h),
+  )
+  pair_sum_of_one(count, group, (g, h) => after.tally.count(g, h) - before.tally.count(g, h))
+  sum_same(
+    ids(count),
+    other => after.tally.count(group, other) - before.tally.count(group, other),
+    other => changes.get(other) else 0,
+  )
+  sum_of_most(count, changes.keys(), other => changes.get(other) else 0)
+}
+
 spec fn shorter_form(edges: Int, room: Int) -> Int { min(edges, 1 + room - edges) }
 
 // The entries that a pair of groups takes in its shorter form.

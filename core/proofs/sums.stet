@@ -1,7 +1,7 @@
 // Defines a sum over every unordered pair of ids, and proves how it changes. Nothing here is
 // compiled.
 
-import ./pairs { Id, is_same_pair }
+import ../pairs { Id, is_same_pair }
 
 // The ids below `count`, in order.
 pub spec fn ids(count: Int) -> [Id] {

@@ -1,7 +1,28 @@
-// Proves that adding a node like another keeps the counts true, and each pair in its shorter form.
-// Nothing here is compiled.
+// Proves that adding or removing a node keeps the counts true, and that adding one like another
+// keeps each pair in its shorter form. Nothing here is compiled.
 
 part of graph
+
+proof fn new_node_keeps_counts(before: Graph, after: Graph, node: Id) {
+  require before.has_true_counts(), after.encoding.has_same_edges(before.encoding)
+  require node == before.encoding.node_count(), after.tally.has_same_counts(before.tally)
+  require every g: Id {
+    after.members(g) == if g == node { [node] } else { before.members(g) }
+  }
+
+  require after.encoding.node_count() == node + 1, after.edge_count == before.edge_count
+  claim after.has_true_counts(), every g: Id { after.tally.count(node, g) == 0 }
+
+  same_edges_keep_count(before.encoding, after.encoding)
+  prove every g: Id { before.tally.count(node, g) == 0 }
+
+  prove every g: Id {
+    every h: Id { after.has_true_count(g, h) }
+  } by {
+    arcs_of_same_edges(before.encoding, after.encoding, after.members(g), after.members(h))
+    arcs_of_no_edges(before.encoding, after.members(g), after.members(h))
+  }
+}
 
 // Whether a group's pairs with those that are `done` have had their changes counted and their forms
 // chosen, and the other pairs are as they were.
@@ -114,44 +135,52 @@ proof fn newcomer_keeps_form(
   prove g == group or h == group or after.room(g, h) == before.room(g, h)
 }
 
-proof fn total_follows_row(before: Graph, after: Graph, group: Id, changes: Map<Id, Int>) {
-  spec count = after.encoding.node_count()
-
-  require before.has_true_counts(), after.has_true_tally()
-  require group < before.encoding.node_count() <= count
-  require after.has_counted_row(before, group, changes, changes.keys())
+proof fn removal_keeps_counts(before: Graph, after: Graph, node: Id, group: Id) {
+  require before.has_true_counts(),
+    before.encoding.groups.is_in(node, group),
+    before.encoding.groups.is_alone(node)
+  require identical(after.encoding.groups, before.encoding.groups),
+    after.encoding.has_edges_without(before.encoding, node)
+  require after.edge_count
+    == before.edge_count
+      - before.tally.partners(group).sum(other => before.tally.count(group, other))
+  require every g: Id {
+    every h: Id {
+      after.tally.count(g, h) == if g == group or h == group { 0 } else { before.tally.count(g, h) }
+    }
+  }
 
   claim after.has_true_counts()
 
-  edges_by_groups(before)
-  edges_by_groups(after)  // Both totals are sums of the tally, in which just one row has changed.
   prove every g: Id {
-    every h: Id {
-      (before.has_pair(g, h) or before.tally.count(g, h) == 0)
-        and (after.has_pair(g, h) or after.tally.count(g, h) == 0)
-    }
+    every h: Id { after.has_true_count(g, h) }
   } by {
-    arcs_of_no_edges(before.encoding, before.members(g), before.members(h))
-    arcs_of_no_edges(after.encoding, after.members(g), after.members(h))
+    if g == group or h == group {
+      arcs_of_no_edges(after.encoding, after.members(g), after.members(h))
+    } else {
+      arcs_of_same_edges(before.encoding, after.encoding, after.members(g), after.members(h))
+    }
   }
 
-  pair_sum_same(
-    before.encoding.node_count(),
-    (g, h) => before.tally.count(g, h),
-    count,
-    (g, h) => before.tally.count(g, h),
-  )
+  // Both totals are sums of the tally, which has lost just the group's row.
+  count = before.encoding.node_count()
+  edges_by_groups(before)
+  edges_by_groups(after)
   pair_sum_of_both(
     count,
-    (g, h) => before.tally.count(g, h),
-    (g, h) => after.tally.count(g, h) - before.tally.count(g, h),
     (g, h) => after.tally.count(g, h),
+    (g, h) => before.tally.count(g, h) - after.tally.count(g, h),
+    (g, h) => before.tally.count(g, h),
   )
-  pair_sum_of_one(count, group, (g, h) => after.tally.count(g, h) - before.tally.count(g, h))
+  pair_sum_of_one(count, group, (g, h) => before.tally.count(g, h) - after.tally.count(g, h))
   sum_same(
     ids(count),
-    other => after.tally.count(group, other) - before.tally.count(group, other),
-    other => changes.get(other) else 0,
+    other => before.tally.count(group, other) - after.tally.count(group, other),
+    other => before.tally.count(group, other),
   )
-  sum_of_most(count, changes.keys(), other => changes.get(other) else 0)
+  prove every other: Id { other < count or before.tally.count(group, other) == 0 } by {
+    arcs_of_no_edges(before.encoding, before.members(group), before.members(other))
+  }
+
+  sum_of_most(count, before.tally.partners(group), other => before.tally.count(group, other))
 }
