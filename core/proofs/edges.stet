@@ -31,7 +31,7 @@ proof fn edit_keeps_counts(before: Graph, after: Graph, a: Id, b: Id) {
     arcs_of_toggled(before.encoding, after.encoding, a, b, after.members(g), after.members(h))
   }
 
-  total_follows_tally(
+  total_follows_pair(
     before,
     after,
     before.group_of(a),
@@ -59,7 +59,7 @@ proof fn fill_keeps_counts(before: Graph, after: Graph, g: Id, h: Id) {
     }
   }
 
-  total_follows_tally(before, after, g, h, before.room(g, h))
+  total_follows_pair(before, after, g, h, before.room(g, h))
 }
 
 proof fn pairs_are_whole(n: Int) {

@@ -76,7 +76,7 @@ proof fn newcomer_keeps_forms(before: Graph, after: Graph, subgroup: Subgroup, m
     newcomer_keeps_count(before, after, subgroup, model, g, h)
   }
 
-  total_follows_row(before, after, group, subgroup.edges)
+  total_follows_row(before, after, group, subgroup.edges.keys(), other => subgroup.count(other))
   prove every g: Id {
     every h: Id { after.encoding.links.has(g, h) == after.should_link(g, h) }
   } by {
@@ -162,25 +162,12 @@ proof fn removal_keeps_counts(before: Graph, after: Graph, node: Id, group: Id) 
     }
   }
 
-  // Both totals are sums of the tally, which has lost just the group's row.
-  count = before.encoding.node_count()
-  edges_by_groups(before)
-  edges_by_groups(after)
-  pair_sum_of_both(
-    count,
-    (g, h) => after.tally.count(g, h),
-    (g, h) => before.tally.count(g, h) - after.tally.count(g, h),
-    (g, h) => before.tally.count(g, h),
-  )
-  pair_sum_of_one(count, group, (g, h) => before.tally.count(g, h) - after.tally.count(g, h))
-  sum_same(
-    ids(count),
-    other => before.tally.count(group, other) - after.tally.count(group, other),
+  partners = before.tally.partners(group)
+  sum_of_both(
+    partners,
     other => before.tally.count(group, other),
+    other => -before.tally.count(group, other),
+    _ => 0,
   )
-  prove every other: Id { other < count or before.tally.count(group, other) == 0 } by {
-    arcs_of_no_edges(before.encoding, before.members(group), before.members(other))
-  }
-
-  sum_of_most(count, before.tally.partners(group), other => before.tally.count(group, other))
+  total_follows_row(before, after, group, partners, other => -before.tally.count(group, other))
 }

@@ -26,7 +26,7 @@ proof fn edges_by_groups(graph: Graph) {
   )
 }
 
-proof fn total_follows_tally(before: Graph, after: Graph, g: Id, h: Id, change: Int) {
+proof fn total_follows_pair(before: Graph, after: Graph, g: Id, h: Id, change: Int) {
   require before.has_true_counts(), after.has_true_tally()
   require before.has_pair(g, h), after.has_counted(before, g, h, change)
   claim after.has_true_counts()
@@ -43,12 +43,30 @@ proof fn total_follows_tally(before: Graph, after: Graph, g: Id, h: Id, change: 
   )
 }
 
-proof fn total_follows_row(before: Graph, after: Graph, group: Id, changes: Map<Id, Int>) {
+// The edge count stays true if it changes by as much as a group's pairs with `others` do, and no
+// other pair changes. There may be more nodes afterward.
+proof fn total_follows_row(
+  before: Graph,
+  after: Graph,
+  group: Id,
+  others: [Id],
+  change: fn(Id) -> Int,
+) {
   spec count = after.encoding.node_count()
 
   require before.has_true_counts(), after.has_true_tally()
-  require group < before.encoding.node_count() <= count
-  require after.has_counted_row(before, group, changes, changes.keys())
+  require group < before.encoding.node_count() <= count, others.all_distinct(id => id)
+  require after.edge_count == before.edge_count + others.sum(change)
+  require every other: Id {
+    after.tally.count(group, other) == before.tally.count(group, other) + change(other)
+      and (others.has(other) or change(other) == 0)
+  }
+
+  require every g: Id {
+    every h: Id {
+      g == group or h == group or after.tally.count(g, h) == before.tally.count(g, h)
+    }
+  }
 
   claim after.has_true_counts()
 
@@ -80,9 +98,9 @@ proof fn total_follows_row(before: Graph, after: Graph, group: Id, changes: Map<
   sum_same(
     ids(count),
     other => after.tally.count(group, other) - before.tally.count(group, other),
-    other => changes.get(other) else 0,
+    change,
   )
-  sum_of_most(count, changes.keys(), other => changes.get(other) else 0)
+  sum_of_most(count, others, change)
 }
 
 spec fn shorter_form(edges: Int, room: Int) -> Int { min(edges, 1 + room - edges) }
