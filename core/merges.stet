@@ -35,15 +35,14 @@ pub fn Graph.merge_saving(self, g: Id, h: Id) -> Int? {
   claim if @has_shortest_forms() { (result else 0) == max(@true_saving(g, h), 0) }
 
   (scanned, unscanned) = if @close_work(g) < @close_work(h) { (g, h) } else { (h, g) }
-  var saving = @entries(g, g) + @entries(g, h) + @entries(h, h) - @merged_inside(g, h).entries()
+  start = @merging_within(g, h)
+  var saving = start
   close = @close_partners(scanned)
   spec var done: [Id] = []
-  proof nothing_is_added_up(self, g, h)
   for at, other in close {
-    invariant saving == @saving_so_far(g, h, done) and done == close[..at]
+    invariant saving == start + done.sum(id => @saving_outside(g, h, id)) and done == close[..at]
 
-    if other != g and other != h { saving += @saving_toward(g, h, other) }
-    proof one_more_is_added_up(self, g, h, done, other)
+    saving += @merging_toward(g, h, other)
     spec done = done + [other]
   }
 
@@ -51,26 +50,37 @@ pub fn Graph.merge_saving(self, g: Id, h: Id) -> Int? {
   // one more entry, so the saving can only fall from here.
   linked = @encoding.links.rows[unscanned]
   for other in linked {
-    invariant saving == @saving_so_far(g, h, done)
+    invariant saving == start + done.sum(id => @saving_outside(g, h, id))
+      and done.all_distinct(id => id)
     invariant every id: Id {
       done.has(id) == (close.has(id) or (linked.has(id) and not _rest.has(id)))
     }
 
     if saving <= 0 { break }
     if @is_close(scanned, other) { continue }
-    if other != g and other != h { saving += @saving_toward(g, h, other) }
-    proof one_more_is_added_up(self, g, h, done, other)
+    saving += @merging_toward(g, h, other)
     spec done = done + [other]
   }
 
-  proof if @has_shortest_forms() { the_rest_save_nothing(self, g, h, scanned, unscanned, done) }
+  proof if @has_shortest_forms() {
+    merging_the_rest_saves_nothing(self, g, h, scanned, unscanned, done)
+  }
 
   if saving > 0 { saving } else { none }
 }
 
-fn Graph.saving_toward(self, g: Id, h: Id, other: Id) -> Int {
-  claim result == @saving_with(g, h, other)
+// The entries that two groups save by merging, among the edges that would be inside them.
+fn Graph.merging_within(self, g: Id, h: Id) -> Int {
+  claim result == @saving_inside(g, h)
 
+  @entries(g, g) + @entries(g, h) + @entries(h, h) - @merged_inside(g, h).entries()
+}
+
+// The entries that two groups save toward some third one, by merging.
+fn Graph.merging_toward(self, g: Id, h: Id, other: Id) -> Int {
+  claim result == @saving_outside(g, h, other)
+
+  if other == g or other == h { return 0 }
   @block(g, other).saving_with(@block(h, other))
 }
 

@@ -177,50 +177,37 @@ proof fn merge_saves_on_each_pair(before: Graph, after: Graph, kept: Id, gone: I
   pairs_of_sum(before.members(kept).size, before.members(gone).size)
 }
 
-// The part of `true_saving` that's inside the two groups, or between them and those that are done.
-spec fn Graph.saving_so_far(self, g: Id, h: Id, done: [Id]) -> Int {
-  opaque
-  @saving_inside(g, h)
-    + ids(@encoding.node_count()).sum(other => @saving_if_done(g, h, done, other))
-}
-
-spec fn Graph.saving_if_done(self, g: Id, h: Id, done: [Id], other: Id) -> Int {
-  if done.has(other) { @saving_outside(g, h, other) } else { 0 }
-}
-
-proof fn nothing_is_added_up(graph: Graph, g: Id, h: Id) {
-  claim graph.saving_so_far(g, h, []) == graph.saving_inside(g, h)
-}
-
-proof fn one_more_is_added_up(graph: Graph, g: Id, h: Id, done: [Id], next: Id) {
-  require not done.has(next), next < graph.encoding.node_count()
-  claim graph.saving_so_far(g, h, done + [next])
-    == graph.saving_so_far(g, h, done) + graph.saving_outside(g, h, next)
-
-  sum_differs_at(
-    ids(graph.encoding.node_count()),
-    next,
-    other => graph.saving_if_done(g, h, done, other),
-    other => graph.saving_if_done(g, h, done + [next], other),
-  )
-}
-
 // Where the scanned group is far, a merge saves nothing, and it only costs anything at a link.
-proof fn the_rest_save_nothing(graph: Graph, g: Id, h: Id, scanned: Id, unscanned: Id, done: [Id]) {
+proof fn merging_the_rest_saves_nothing(
+  graph: Graph,
+  g: Id,
+  h: Id,
+  scanned: Id,
+  unscanned: Id,
+  done: [Id],
+) {
   require graph.has_shortest_forms(), is_same_pair(scanned, unscanned, g, h), graph.has_pair(g, h)
+  require done.all_distinct(id => id)
   require every other: Id {
     done.has(other) or graph.is_far(scanned, other, graph.members(scanned).size)
   }
 
-  claim graph.true_saving(g, h) <= graph.saving_so_far(g, h, done)
+  spec so_far = graph.saving_inside(g, h) + done.sum(id => graph.saving_outside(g, h, id))
+  claim graph.true_saving(g, h) <= so_far
   claim if every other: Id {
     done.has(other) or not graph.encoding.links.has(unscanned, other)
   } {
-    graph.true_saving(g, h) == graph.saving_so_far(g, h, done)
+    graph.true_saving(g, h) == so_far
   }
 
-  all = ids(graph.encoding.node_count())
-  prove every other in all {
+  prove every other: Id {
+    graph.has_pair(other, other) or graph.saving_outside(g, h, other) == 0
+  } by {
+    arcs_of_no_edges(graph.encoding, graph.members(g), graph.members(other))
+    arcs_of_no_edges(graph.encoding, graph.members(h), graph.members(other))
+  }
+
+  prove every other in ids(graph.encoding.node_count()) {
     done.has(other)
       or (graph.saving_outside(g, h, other) <= 0
         and (graph.encoding.links.has(unscanned, other) or graph.saving_outside(g, h, other) == 0))
@@ -230,11 +217,7 @@ proof fn the_rest_save_nothing(graph: Graph, g: Id, h: Id, scanned: Id, unscanne
     }
   }
 
-  sum_le(
-    all,
-    other => graph.saving_outside(g, h, other),
-    other => graph.saving_if_done(g, h, done, other),
-  )
+  sum_of_most(graph.encoding.node_count(), done, id => graph.saving_outside(g, h, id))
 }
 
 proof fn far_partner_saves_nothing(
@@ -263,7 +246,6 @@ proof fn merge_needs_edges(graph: Graph, g: Id, h: Id) {
 
   if graph.members(g).first_where(node => graph.encoding.is_isolated(node)) is some(node) {
     isolated_node_has_no_pairs(graph, node)
-    the_rest_save_nothing(graph, g, h, g, h, [])
-    nothing_is_added_up(graph, g, h)
+    merging_the_rest_saves_nothing(graph, g, h, g, h, [])
   }
 }
