@@ -47,7 +47,7 @@ pub fn Summary.regroup(edit self, search: Search = Search {}) -> ignorable List<
   claim terminates
 
   var moves = List<Move<Node>>()
-  for (nodes, destination) in @plan_moves(search) {
+  for planned in @plan_moves(search) {
     // The moves so far account for every entry that's been saved.
     invariant @saving().entries()
       == (old self).saving().entries() - moves.sum(move => move.entries_saved)
@@ -55,28 +55,35 @@ pub fn Summary.regroup(edit self, search: Search = Search {}) -> ignorable List<
     // Nothing changes until a move is made.
     invariant if moves.is_empty() { identical(self, old self) }
 
+    // The search isn't proved, so each move's saving is counted again here.
     entries = @saving().entries()
-    if not @try_move(nodes, destination) { panic("a move saves as much here as in the copy") }
-    moves.push(Move { nodes, destination, entries_saved: entries - @saving().entries() })
+    if not @try_move(planned.nodes, planned.destination) {
+      panic("a move saves as much here as in the copy")
+    }
+
+    moves.push(Move { ..planned, entries_saved: entries - @saving().entries() })
   }
 
   moves
 }
 
 // Searches a restored copy, so the moves depend on the description alone, and not on its history.
-fn Summary.plan_moves(self, search: Search) -> List<(List<Node>, Destination<Node>)> {
+fn Summary.plan_moves(self, search: Search) -> List<Move<Node>> {
+  // These settings allow no pass, so the copy would be made for nothing.
   if search.rounds == 0 and search.candidates == 0 { return [] }
   Summary { names, graph } = Summary.restore(@describe()) catch _ {
     panic("a summary's own description is valid")
   }
 
   var trial = graph, rng = random.new(search.seed)
-  make_moves(edit trial, search.rounds, search.candidates, edit rng).map(
-    move => (
-      move.nodes.map(id => names.name_of(id)),
-      if move.to is some(id) { Destination.group_of(names.name_of(id)) } else { :new_group },
-    )
-  )
+  make_moves(edit trial, search.rounds, search.candidates, edit rng).map(move => Move {
+    nodes: move.nodes.map(id => names.name_of(id)),
+    destination: match move.destination {
+      :group_of(host) => Destination.group_of(names.name_of(host))
+      :new_group => :new_group
+    },
+    entries_saved: move.entries_saved,
+  })
 }
 
 // Returns none if any of the nodes is unknown.

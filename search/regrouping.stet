@@ -7,13 +7,11 @@ import random { Rng }
 import ../core/graph { Departure, Graph }
 import ../core/pairs { Id }
 import ../core/subgroup { Subgroup }
+import ../graphsummary { Move }
 import ./nearby { groups_sharing }
 import ./roles { role_changes }
 import ./sketches { SketchIndex }
 import ./twins { twins_within }
-
-// The nodes joined the group of the node `to`, or a new one if that's none.
-pub data Move { nodes: List<Id>, to: Id? }
 
 // Each member has all of its group's links, so trying every one could take as long as reading the
 // edges. A pass gives a group this many times the work of trying each node and entry of its own.
@@ -29,7 +27,7 @@ type Pass {
   candidates: Size,
   partners: List<List<Id>>,
   sketches: SketchIndex?,
-  moves: List<Move> = [],
+  moves: List<Move<Id>> = [],
   changed: Set<Id> = Set(),
 
   // About how many links it has read. A node's own exceptions aren't counted, since reading those
@@ -39,10 +37,15 @@ type Pass {
 
 // Makes moves that save entries, and returns them in order. Each is the best among about
 // `candidates` destinations. If that's at least the number of nodes, it goes on until none is left.
-pub fn make_moves(edit graph: Graph, rounds: Size, candidates: Size, edit rng: Rng) -> List<Move> {
+pub fn make_moves(
+  edit graph: Graph,
+  rounds: Size,
+  candidates: Size,
+  edit rng: Rng,
+) -> List<Move<Id>> {
   // Each pass but the last saves an entry.
   passes = if is_thorough(graph, candidates) { entries(graph) } else { rounds + candidates }
-  var moves = List<Move>(), pending = graph.groups()
+  var moves = List<Move<Id>>(), pending = graph.groups()
   for round in 0..passes {
     before = entries(graph)
     sketches = if round < rounds { some(SketchIndex.of(graph, rng.next())) } else { none }
@@ -138,34 +141,57 @@ fn Pass.try_moving_to(
   departure: Departure,
   others: [Id],
 ) -> ignorable Bool {
-  members = graph.encoding.groups.members
-  subgroup = departure.subgroup
-  nodes = subgroup.nodes
+  move = best_move(graph, departure, others) else return false
+  make_move(edit graph, move)
+  @record(graph, departure.subgroup, move)
+  true
+}
 
+// Returns none unless a move to one of these groups, or to a new one, saves an entry.
+fn best_move(graph: Graph, departure: Departure, others: [Id]) -> Move<Id>? {
   // A tie goes to a new group, and otherwise to the larger one, which is the likelier home.
   var best: Id? = none, best_rank = (graph.move_saving(departure, none) else 0, Int.max_value())
   for other in others {
-    rank = (graph.move_saving(departure, other) else continue, members[other].size)
+    saving = graph.move_saving(departure, other) else continue
+    rank = (saving, graph.encoding.groups.members[other].size)
     if rank > best_rank { (best, best_rank) = (other, rank) }
   }
 
-  if best_rank.0 == 0 { return false }
+  (entries_saved, _) = best_rank
+  if entries_saved == 0 { return none }
+  named_move(graph, departure.subgroup, best, entries_saved)
+}
+
+// Names a move by its nodes and a member of their destination, since a group's id may change.
+fn named_move(graph: Graph, subgroup: Subgroup, to_group: Id?, entries_saved: Int) -> Move<Id> {
+  nodes = subgroup.nodes
+  group = to_group
+    else return Move { nodes: nodes.sorted(), destination: :new_group, entries_saved }
+  hosts = graph.encoding.groups.members[group]
 
   // A merge is the same either way round, so it names the smaller group.
-  move = match best {
-    some(other) if subgroup.rest_size == 0 and members[other].size < nodes.size => {
-      Move { nodes: members[other].sorted(), to: nodes[0] }
-    }
-    else => Move { nodes: nodes.sorted(), to: best.map(other => members[other][0]) }
+  if subgroup.rest_size == 0 and hosts.size < nodes.size {
+    Move { nodes: hosts.sorted(), destination: :group_of(nodes[0]), entries_saved }
+  } else {
+    Move { nodes: nodes.sorted(), destination: :group_of(hosts[0]), entries_saved }
+  }
+}
+
+fn make_move(edit graph: Graph, move: Move<Id>) {
+  to_group: Id? = match move.destination {
+    :group_of(host) => graph.group_of(host)
+    :new_group => none
   }
 
-  if not graph.try_move(Set.of(move.nodes), move.to.map(node => graph.group_of(node))) {
+  if not graph.try_move(Set.of(move.nodes), to_group) {
     panic("the move saves what it was priced at")
   }
+}
 
-  @changed.extend([subgroup.group, graph.group_of(nodes[0])])
+// Keeps a move that's been made, and notes the group that its nodes left and the one they're in.
+fn Pass.record(edit self, graph: Graph, subgroup: Subgroup, take move: Move<Id>) {
+  @changed.extend([subgroup.group, graph.group_of(subgroup.nodes[0])])
   @moves.push(move)
-  true
 }
 
 // Returns up to `candidates` groups that would share a dense partner with the nodes once they had
