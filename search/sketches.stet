@@ -23,7 +23,7 @@ const first_threshold = 0.5
 const waiting_rounds = 3
 
 // Two sketches agree at each position with a probability of their partners' Jaccard similarity.
-type Sketch { group: Id, partner_count: Int, minima: [u32; hash_count] }
+type Sketch { group: Id, minima: [u32; hash_count] }
 
 // Each round asks for less similarity than the last, so that a group's best matches come first.
 // If there's any round, lone nodes end up in no more entries than grouping their twins would take.
@@ -43,13 +43,20 @@ pub fn merge_by_sketches(edit graph: Graph, rounds: Size, edit rng: Rng) {
 fn merge_round(edit graph: Graph, edit twins: Twins, threshold: F64, salt: u64) {
   claim graph.has_only_merged(old graph)
 
-  groups = twins.without_followers(graph.groups())
-  var sketches = groups.filter_map(group => Sketch.of(graph, twins, group, salt))
+  var sketches = List<Sketch>(), partner_counts = List.filled(graph.encoding.node_count(), 0)
+  for group in twins.without_followers(graph.groups()) {
+    partners = graph.dense_partners(group)
+    sketches.push(Sketch.of(group, partners, salt) else continue)
+
+    // A set of twins counts as one partner, as it does in a merge's saving.
+    partner_counts[group] = twins.without_followers(partners).size
+  }
+
   sketches.sort_by(sketch => sketch.minima[..])
   for (first, second) in similar_pairs(sketches, threshold) {
     (sketch, other) = (sketches[first], sketches[second])
     (g, h) = (graph.successor(sketch.group), graph.successor(other.group))
-    wanted = threshold * F64(max(sketch.partner_count, other.partner_count))
+    wanted = threshold * F64(max(partner_counts[sketch.group], partner_counts[other.group]))
     if g != h and twins.merge_saving(graph, g, h) is some(saving) and F64(saving) >= wanted {
       twins.try_merge(edit graph, g, h)
     }
@@ -77,13 +84,9 @@ fn similar_pairs(sketches: [Sketch], threshold: F64) -> List<(Int, Int)> {
 }
 
 // Returns none for a group with no dense partner, since no merge with it can save anything.
-fn Sketch.of(graph: Graph, twins: Twins, group: Id, salt: u64) -> Sketch? {
-  partners = graph.dense_partners(group)
-  if partners.is_empty() { return none }
-
-  // A set of twins counts as one partner, as it does in a merge's saving.
-  partner_count = twins.without_followers(partners).size
-  Sketch { group, partner_count, minima: min_hashes(partners, salt) }
+fn Sketch.of(group: Id, dense_partners: [Id], salt: u64) -> Sketch? {
+  if dense_partners.is_empty() { return none }
+  Sketch { group, minima: min_hashes(dense_partners, salt) }
 }
 
 simd fn min_hashes(ids: [Id], salt: u64) -> [u32; hash_count] {
@@ -114,15 +117,15 @@ fn Sketch.agreements(self, other: Sketch) -> Int {
 pub type SketchIndex { salt: u64, sketches: List<Sketch> }
 
 pub fn SketchIndex.of(graph: Graph, salt: u64) -> SketchIndex {
-  no_twins = Twins.new()
-  var sketches = graph.groups().filter_map(group => Sketch.of(graph, no_twins, group, salt))
+  groups = graph.groups()
+  var sketches = groups.filter_map(group => Sketch.of(group, graph.dense_partners(group), salt))
   sketches.sort_by(sketch => sketch.minima[..])
   SketchIndex { salt, sketches }
 }
 
 // Returns a group other than this one whose dense partners are like these, if it finds any.
 pub fn SketchIndex.most_like(self, partners: [Id], group: Id) -> Id? {
-  wanted = Sketch { group, partner_count: partners.size, minima: min_hashes(partners, @salt) }
+  wanted = Sketch { group, minima: min_hashes(partners, @salt) }
   at = @sketches.partition_point(sketch => sketch.minima[..] < wanted.minima[..])
   near = @sketches[..at].last_items(window) + @sketches[at..].first_items(window)
   others = near.filter(sketch => sketch.group != group)

@@ -19,8 +19,6 @@ const head_start = 2
 // the others, which are its followers.
 pub type Twins { followers_of: Map<Id, List<Id>> = Map(), followers: Set<Id> = Set() }
 
-pub fn Twins.new() -> Twins { Twins {} }
-
 // Finds the twins among the nodes that are alone. Where other nodes are already in groups, it's
 // enough to have as many edges to each of those, since that's all that a merge's saving depends on.
 pub fn Twins.of(graph: Graph) -> Twins {
@@ -28,13 +26,7 @@ pub fn Twins.of(graph: Graph) -> Twins {
   for node in graph.groups() {
     if graph.encoding.groups.members[node].size > 1 { continue }
 
-    // Twins that have an edge between them match once each is counted as its own neighbor.
-    counts = graph.edge_counts(node).sorted()
-    var leader = copy leaders.get_or_insert(counts, node)
-    if leader == node {
-      leader = leaders.get_or_insert((counts + [(node, 1)]).sorted(), node)
-    }
-
+    leader = find_leader(edit leaders, node, graph.edge_counts(node), (node, 1))
     if leader != node {
       twins.followers_of.get_or_insert(leader, []).push(node)
       twins.followers.add(node)
@@ -49,16 +41,29 @@ pub fn twins_within(graph: Graph, group: Id) -> List<List<Id>> {
   var sets = Map<Id, List<Id>>(), leaders = Map<List<Id>, Id>()
   for node in graph.encoding.groups.members[group] {
     // The members have the same links, so twins have the same exceptions, leaving each other aside.
-    others = graph.encoding.exceptions.rows[node].keys().sorted()
-    var leader = copy leaders.get_or_insert(others, node)
-    if leader == node {
-      leader = leaders.get_or_insert((others + [node]).sorted(), node)
-    }
-
+    leader = find_leader(edit leaders, node, graph.encoding.exceptions.rows[node].keys(), node)
     sets.get_or_insert(leader, []).push(node)
   }
 
   sets.values()
+}
+
+// Returns the first node that came here with the same neighbors, leaving each other aside, which
+// may be this one. `itself` is how this node appears among another's neighbors.
+fn find_leader<Neighbor: Key + Ordered + Copy + Owned>(
+  edit leaders: Map<List<Neighbor>, Id>,
+  node: Id,
+  take neighbors: List<Neighbor>,
+  take itself: Neighbor,
+) -> Id {
+  neighbors.sort()
+  leader = leaders.get_or_insert(neighbors, node)
+  if leader != node { return leader }
+
+  // Twins that have an edge between them match once each is counted as its own neighbor.
+  neighbors.push(itself)
+  neighbors.sort()
+  leaders.get_or_insert(neighbors, node)
 }
 
 // Leaves out the groups that a leader stands for.
