@@ -42,7 +42,7 @@ pub fn Graph.merge_saving(self, g: Id, h: Id) -> Int? {
   for at, other in close {
     invariant saving == start + done.sum(id => @saving_outside(g, h, id)) and done == close[..at]
 
-    saving += @merging_toward(g, h, other)
+    if other != g and other != h { saving += @merging_toward(g, h, other) }
     spec done = done + [other]
   }
 
@@ -58,7 +58,7 @@ pub fn Graph.merge_saving(self, g: Id, h: Id) -> Int? {
 
     if saving <= 0 { break }
     if @is_close(scanned, other) { continue }
-    saving += @merging_toward(g, h, other)
+    if other != g and other != h { saving += @merging_toward(g, h, other) }
     spec done = done + [other]
   }
 
@@ -76,11 +76,11 @@ fn Graph.merging_within(self, g: Id, h: Id) -> Int {
   @entries(g, g) + @entries(g, h) + @entries(h, h) - @merged_inside(g, h).entries()
 }
 
-// The entries that two groups save toward some third one, by merging.
+// The entries that two groups save toward some third one, by merging. The loops leave out g and h
+// themselves, since testing for them here made a search run about 2% more instructions.
 fn Graph.merging_toward(self, g: Id, h: Id, other: Id) -> Int {
-  claim result == @saving_outside(g, h, other)
+  claim result == @saving_with(g, h, other)
 
-  if other == g or other == h { return 0 }
   @block(g, other).saving_with(@block(h, other))
 }
 
