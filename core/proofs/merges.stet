@@ -200,11 +200,11 @@ proof fn merging_the_rest_saves_nothing(
     graph.true_saving(g, h) == so_far
   }
 
+  // An id that no node has yet adds nothing, even if it's among those that are done.
   prove every other: Id {
     graph.has_pair(other, other) or graph.saving_outside(g, h, other) == 0
   } by {
     arcs_of_no_edges(graph.encoding, graph.members(g), graph.members(other))
-    arcs_of_no_edges(graph.encoding, graph.members(h), graph.members(other))
   }
 
   prove every other in ids(graph.encoding.node_count()) {

@@ -163,11 +163,5 @@ proof fn removal_keeps_counts(before: Graph, after: Graph, node: Id, group: Id) 
   }
 
   partners = before.tally.partners(group)
-  sum_of_both(
-    partners,
-    other => before.tally.count(group, other),
-    other => -before.tally.count(group, other),
-    _ => 0,
-  )
   total_follows_row(before, after, group, partners, other => -before.tally.count(group, other))
 }

@@ -95,11 +95,6 @@ proof fn total_follows_row(
     (g, h) => after.tally.count(g, h),
   )
   pair_sum_of_one(count, group, (g, h) => after.tally.count(g, h) - before.tally.count(g, h))
-  sum_same(
-    ids(count),
-    other => after.tally.count(group, other) - before.tally.count(group, other),
-    change,
-  )
   sum_of_most(count, others, change)
 }
 
